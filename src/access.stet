@@ -1,12 +1,15 @@
 // Who is calling, and which tables they may change. A statement takes each table from one of these
 // functions, so a handler can't write to one that its caller has no right to.
 
+import error
 import json { Json }
 import keys
 import sql { Row }
 import server/auth
-import server/http { Staff }
+import server/http { SignedIn, Staff }
+import server/row_ids
 import server/tables
+import server/verbs { NoDatabase }
 
 // ## Callers
 
@@ -35,6 +38,32 @@ pub fn sign_in(request: http.SignInRequest, admin_token: keys.Key) -> auth.SignI
   })
 }
 
+fn require_role(caller: SignedIn<Text>, allowed: [Role]) {
+  if not allowed.any(role => Int(role) == caller.role) { fail error.forbidden() }
+}
+
+// Returns the names of the roles that aren't allowed, so that a review notices when one is let in.
+fn roles_except(allowed: [Role]) -> List<Str> {
+  Role.all.filter(role => not allowed.has(role)).map(role => role.name)
+}
+
+fn account_id_of(caller: SignedIn<Text>) -> Int {
+  caller.id.to_int() else panic("only the admin has no account, and the admin has no role")
+}
+
+const surveyor_roles: List<Role> = [:surveyor]
+
+// Keeps the markers, and signs reports.
+pub check Surveyor { pub readonly account_id: Int }
+
+pub Surveyor is verbs.Caller<Text> {
+  checks = roles_except(surveyor_roles)
+  fn admit(take by: SignedIn<Text>, _: (), edit _tx: NoDatabase) -> Surveyor {
+    require_role(by, surveyor_roles)
+    Surveyor { account_id: account_id_of(by) }
+  }
+}
+
 // ## Tables
 // The whole register belongs to one practice, so rows have no owners.
 
@@ -49,3 +78,33 @@ Accounts is tables.Shared {
 }
 
 pub fn edit_accounts(_: Staff<Text>) -> Editable<Accounts> { Accounts.rows() }
+
+pub type Datums {}
+
+Datums is tables.Shared {
+  name = "datum"
+  fixed = ["name", "name_key"]
+}
+
+pub Datums is row_ids.Table {
+  Key = Int
+  fn column() -> row_ids.Column { Datums.whole().ids_in("id") }
+}
+
+pub fn datums() -> sql.Rows<Datums> { Datums.rows().read_only() }
+pub fn edit_datums(_: Surveyor) -> Editable<Datums> { Datums.rows() }
+
+pub type Markers {}
+
+Markers is tables.Shared {
+  name = "marker"
+  fixed = ["name", "datum_id"]
+}
+
+pub Markers is row_ids.Table {
+  Key = Int
+  fn column() -> row_ids.Column { Markers.whole().ids_in("id") }
+}
+
+pub fn markers() -> sql.Rows<Markers> { Markers.rows().read_only() }
+pub fn edit_markers(_: Surveyor) -> Editable<Markers> { Markers.rows() }

@@ -21,5 +21,26 @@ pub Migrations is db.Schema {
           token_hash bytea unique)
         """,
     ),
+    db.step(
+      "create_datum",
+      """
+        create table datum (
+          id bigserial primary key,
+          name text not null,
+          name_key text not null unique)
+        """,
+    ),
+    // A name isn't unique, since two entries for one marker may well share it.
+    db.step(
+      "create_marker",
+      """
+        create table marker (
+          id bigserial primary key,
+          name text not null,
+          datum_id bigint not null references datum,
+          height_mm integer not null,
+          unique (datum_id, id))
+        """,
+    ),
   ]
 }

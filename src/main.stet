@@ -11,9 +11,13 @@ import server/http
 import ./access
 import ./accounts
 import ./database
+import ./datums
+import ./markers
 
 fn add_routes(edit router: http.Router<Text>) {
   accounts.add_routes(edit router)
+  datums.add_routes(edit router)
+  markers.add_routes(edit router)
   router.health("/healthz", () => true)
 }
 

@@ -3,7 +3,7 @@
 import json
 import keys { FakeKeys }
 import server/db { Schema }
-import server/scenarios { TestClient, as_user }
+import server/scenarios { Reply, TestClient, as_user }
 import server/test_db
 import ./database
 import ./main
@@ -27,3 +27,27 @@ pub fn hire(name: Str, role: Str) -> TestClient {
   body = json.object().put("name", name).put("role", role).finish()
   with_token(name, admin().post("/accounts", body).text_at("token"))
 }
+
+// A practice with one person in each role, and one datum.
+pub data Practice { surveyor: TestClient, crew: TestClient, clerk: TestClient, datum: Int }
+
+pub fn with_practice(scene: fn(Practice)) { with_server(() => scene(open_practice())) }
+
+pub fn open_practice() -> Practice {
+  surveyor = hire("sue", "surveyor")
+  datum = surveyor.post("/datums", `{"name":"NAVD88"}`).int_at("id")
+  Practice { surveyor, crew: hire("cal", "crew"), clerk: hire("kim", "clerk"), datum }
+}
+
+// Returns the same practice, working from a new datum.
+pub fn Practice.on_other_datum(self) -> Practice {
+  Practice { ..copy self, datum: @surveyor.post("/datums", `{"name":"NGVD29"}`).int_at("id") }
+}
+
+pub fn Practice.add_marker(self, height_mm: Int) -> Int {
+  body = json.object().put("name", "BM").put("datum_id", @datum).put("height_mm", height_mm)
+  @surveyor.post("/markers", body.finish()).int_at("id")
+}
+
+// Returns a refusal's status and code, as in "409 name_taken".
+pub fn refusal(reply: Reply) -> Text { "{reply.status()} {reply.text_at("code")}" }

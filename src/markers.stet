@@ -1,0 +1,51 @@
+// The register of markers, which are fixed points whose height above a datum is known.
+import error
+import json { Json }
+import sql { Row }
+import server/db { Page, Tx }
+import server/http { Created, SignedIn }
+import server/row
+import server/row_ids { Id }
+import server/verbs { Verbs }
+import ./access { Datums, Markers, Surveyor }
+import ./datums
+import ./heights { Millimeters }
+import ./paging { Paging }
+import ./words { Name }
+
+pub fn add_routes(edit router: http.Router<Text>) {
+  router.read("GET /markers", list_markers)
+  router.query("GET /markers/:id", show_marker)
+  router.change("POST /markers", add_marker)
+}
+
+pub data Marker is Json, Row {
+  id: Id<Markers>,
+  name: Text,
+  datum_id: Id<Datums>,
+  height_mm: Millimeters,
+}
+
+pub fn find(edit tx: Tx, id: Id<Markers>) -> Marker {
+  tx.find<Marker>(access.markers(), id) else fail error.new(404, code: "no_such_marker")
+}
+
+data Filter is http.Query { datum_id: Int? = none }
+
+fn list_markers(_: SignedIn<Text>, filter: Filter, paging: Paging) -> Page<Marker> {
+  var rows = access.markers()
+  if filter.datum_id is some(id) { rows = rows.where("datum_id = {id}") }
+  db.page<Marker>(rows, "id", paging.page())
+}
+
+fn show_marker(_: SignedIn<Text>, edit tx: Tx, id: Id<Markers>) -> Marker { find(edit tx, id) }
+
+data NewMarker is Json { name: Name, datum_id: Id<Datums>, height_mm: Millimeters }
+
+fn add_marker(surveyor: Surveyor, edit tx: Tx, new: NewMarker) -> Created<Marker> {
+  datum = datums.find(edit tx, new.datum_id)
+  Created(row.required(tx.execute_one<Marker>("""
+    insert into {access.edit_markers(surveyor)} (name, datum_id, height_mm)
+    values ({new.name}, {datum.id}, {new.height_mm}) returning *
+    """)))
+}

@@ -1,0 +1,37 @@
+import keys
+import server/scenarios
+import ./scenes { refusal, test_keys, with_practice }
+
+with scenarios
+with Keys, keys.KeyChecks = test_keys()
+
+fn new_marker(height: Str, datum: Int = 1) -> Text {
+  "\{\"name\":\"BM 7\",\"datum_id\":{datum},\"height_mm\":{height}}"
+}
+
+test "the surveyor registers markers, and a crew can look them up" {
+  with_practice(practice => {
+    id = practice.add_marker(-412)
+    other = practice.on_other_datum()
+    other_id = other.add_marker(3000)
+    expect practice.crew.get("/markers/{id}").int_at("height_mm") == -412
+    expect practice.crew.get("/markers").int_at("items.size") == 2
+    expect practice.crew.get("/markers?datum_id={other.datum}").int_at("items.0.id") == other_id
+
+    expect practice.crew.post("/markers", new_marker("5")).status() == 403
+    expect refusal(practice.surveyor.post("/markers", new_marker("5", 9))) == "404 no_such_datum"
+    expect refusal(practice.crew.get("/markers/9")) == "404 no_such_marker"
+  })
+}
+
+test "a height is a whole number of millimeters, and is never rounded" {
+  with_practice(practice => {
+    for height in ["3000.5", "1e-3", "10000001", "-10000001", "\"3000\"", "null"] {
+      expect practice.surveyor.post("/markers", new_marker(height)).status() == 400
+    }
+
+    for height in ["10000000", "-10000000"] {
+      expect practice.surveyor.post("/markers", new_marker(height)).json_at("height_mm") == height
+    }
+  })
+}
