@@ -64,6 +64,32 @@ pub Surveyor is verbs.Caller<Text> {
   }
 }
 
+const field_roles: List<Role> = [:crew, :surveyor]
+
+// Enters readings.
+pub check FieldWorker { pub readonly account_id: Int }
+
+pub FieldWorker is verbs.Caller<Text> {
+  checks = roles_except(field_roles)
+  fn admit(take by: SignedIn<Text>, _: (), edit _tx: NoDatabase) -> FieldWorker {
+    require_role(by, field_roles)
+    FieldWorker { account_id: account_id_of(by) }
+  }
+}
+
+const office_roles: List<Role> = [:clerk, :surveyor]
+
+// Keeps the buildings, and reads reports.
+pub check Office {}
+
+pub Office is verbs.Caller<Text> {
+  checks = roles_except(office_roles)
+  fn admit(take by: SignedIn<Text>, _: (), edit _tx: NoDatabase) -> Office {
+    require_role(by, office_roles)
+    Office {}
+  }
+}
+
 // ## Tables
 // The whole register belongs to one practice, so rows have no owners.
 
@@ -108,3 +134,33 @@ pub Markers is row_ids.Table {
 
 pub fn markers() -> sql.Rows<Markers> { Markers.rows().read_only() }
 pub fn edit_markers(_: Surveyor) -> Editable<Markers> { Markers.rows() }
+
+pub type Buildings {}
+
+Buildings is tables.Shared {
+  name = "building"
+  fixed = ["address", "datum_id"]
+}
+
+pub Buildings is row_ids.Table {
+  Key = Int
+  fn column() -> row_ids.Column { Buildings.whole().ids_in("id") }
+}
+
+pub fn buildings() -> sql.Rows<Buildings> { Buildings.rows().read_only() }
+pub fn edit_buildings(_: Office) -> Editable<Buildings> { Buildings.rows() }
+
+pub type Readings {}
+
+Readings is tables.Shared {
+  name = "reading"
+  fixed = ["building_id", "marker_id", "datum_id", "rise_mm"]
+}
+
+pub Readings is row_ids.Table {
+  Key = Int
+  fn column() -> row_ids.Column { Readings.whole().ids_in("id") }
+}
+
+pub fn readings() -> sql.Rows<Readings> { Readings.rows().read_only() }
+pub fn edit_readings(_: FieldWorker) -> Editable<Readings> { Readings.rows() }

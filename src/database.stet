@@ -42,5 +42,34 @@ pub Migrations is db.Schema {
           unique (datum_id, id))
         """,
     ),
+    db.step(
+      "create_building",
+      """
+        create table building (
+          id bigserial primary key,
+          address text not null,
+          datum_id bigint not null references datum,
+          flood_mm integer not null,
+          unique (datum_id, id))
+        """,
+    ),
+    // Both keys have the datum, so a floor and its flood level are always measured from one zero.
+    db.step(
+      "create_reading",
+      """
+        create table reading (
+          id bigserial primary key,
+          building_id bigint not null,
+          marker_id bigint not null,
+          datum_id bigint not null,
+          rise_mm integer not null,
+          entered_by bigint not null references account,
+          entered_at timestamptz not null default now(),
+          foreign key (datum_id, building_id) references building (datum_id, id),
+          foreign key (datum_id, marker_id) references marker (datum_id, id),
+          unique (building_id, id));
+        create index reading_by_marker on reading (marker_id, id)
+        """,
+    ),
   ]
 }

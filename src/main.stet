@@ -10,14 +10,18 @@ import server/db { Db }
 import server/http
 import ./access
 import ./accounts
+import ./buildings
 import ./database
 import ./datums
 import ./markers
+import ./readings
 
 fn add_routes(edit router: http.Router<Text>) {
   accounts.add_routes(edit router)
   datums.add_routes(edit router)
   markers.add_routes(edit router)
+  buildings.add_routes(edit router)
+  readings.add_routes(edit router)
   router.health("/healthz", () => true)
 }
 

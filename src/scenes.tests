@@ -49,5 +49,15 @@ pub fn Practice.add_marker(self, height_mm: Int) -> Int {
   @surveyor.post("/markers", body.finish()).int_at("id")
 }
 
+pub fn Practice.add_building(self, flood_mm: Int) -> Int {
+  body = json.object().put("address", "1 Shore Road").put("datum_id", @datum)
+  @clerk.post("/buildings", body.put("flood_mm", flood_mm).finish()).int_at("id")
+}
+
+pub fn Practice.measure(self, building: Int, marker: Int, rise_mm: Int) -> Reply {
+  body = json.object().put("building_id", building).put("marker_id", marker).put("rise_mm", rise_mm)
+  @crew.post("/readings", body.finish())
+}
+
 // Returns a refusal's status and code, as in "409 name_taken".
 pub fn refusal(reply: Reply) -> Text { "{reply.status()} {reply.text_at("code")}" }

@@ -1,0 +1,50 @@
+// Buildings, each with the flood level that the town has supplied for it.
+import error
+import json { Json }
+import sql { Row }
+import server/db { Page, Tx }
+import server/http { Created, SignedIn }
+import server/row
+import server/row_ids { Id }
+import server/verbs { Verbs }
+import ./access { Buildings, Datums, Office }
+import ./datums
+import ./heights { Millimeters }
+import ./paging { Paging }
+import ./words { Line }
+
+pub fn add_routes(edit router: http.Router<Text>) {
+  router.read("GET /buildings", list_buildings)
+  router.query("GET /buildings/:id", show_building)
+  router.change("POST /buildings", add_building)
+}
+
+// The flood level is a height above the datum.
+pub data Building is Json, Row {
+  id: Id<Buildings>,
+  address: Text,
+  datum_id: Id<Datums>,
+  flood_mm: Millimeters,
+}
+
+pub fn find(edit tx: Tx, id: Id<Buildings>) -> Building {
+  tx.find<Building>(access.buildings(), id) else fail error.new(404, code: "no_such_building")
+}
+
+fn list_buildings(_: SignedIn<Text>, paging: Paging) -> Page<Building> {
+  db.page<Building>(access.buildings(), "id", paging.page())
+}
+
+fn show_building(_: SignedIn<Text>, edit tx: Tx, id: Id<Buildings>) -> Building {
+  find(edit tx, id)
+}
+
+data NewBuilding is Json { address: Line, datum_id: Id<Datums>, flood_mm: Millimeters }
+
+fn add_building(office: Office, edit tx: Tx, new: NewBuilding) -> Created<Building> {
+  datum = datums.find(edit tx, new.datum_id)
+  Created(row.required(tx.execute_one<Building>("""
+    insert into {access.edit_buildings(office)} (address, datum_id, flood_mm)
+    values ({new.address}, {datum.id}, {new.flood_mm}) returning *
+    """)))
+}

@@ -1,0 +1,27 @@
+import keys
+import server/scenarios
+import ./scenes { refusal, test_keys, with_practice }
+
+with scenarios
+with Keys, keys.KeyChecks = test_keys()
+
+test "a crew's reading ties a building to a marker" {
+  with_practice(practice => {
+    (marker, building) = (practice.add_marker(3000), practice.add_building(3200))
+    id = practice.measure(building, marker, -150).int_at("id")
+    expect practice.clerk.get("/readings/{id}").int_at("rise_mm") == -150
+    expect practice.clerk.get("/readings?marker_id={marker}").int_at("items.0.id") == id
+    expect practice.clerk.get("/readings?building_id=9").int_at("items.size") == 0
+
+    expect refusal(practice.measure(9, marker, 0)) == "404 no_such_building"
+    expect refusal(practice.measure(building, 9, 0)) == "404 no_such_marker"
+  })
+}
+
+test "a floor can't be measured from another zero level than its flood level" {
+  with_practice(practice => {
+    (marker, building) = (practice.on_other_datum().add_marker(3000), practice.add_building(3200))
+    expect refusal(practice.measure(building, marker, 500)) == "409 different_datums"
+    expect practice.clerk.get("/readings").int_at("items.size") == 0
+  })
+}
