@@ -164,3 +164,22 @@ pub Readings is row_ids.Table {
 
 pub fn readings() -> sql.Rows<Readings> { Readings.rows().read_only() }
 pub fn edit_readings(_: FieldWorker) -> Editable<Readings> { Readings.rows() }
+
+pub type Reports {}
+
+Reports is tables.Shared {
+  name = "report"
+  fixed = ["building_id", "replaces"]
+}
+
+pub Reports is row_ids.Table {
+  Key = Int
+  fn column() -> row_ids.Column { Reports.whole().ids_in("id") }
+}
+
+pub fn reports(_: Office) -> sql.Rows<Reports> { Reports.rows().read_only() }
+
+// A crew's reading changes a draft too, so these ask for no role. package.stet lets only
+// drafts.stet call them.
+pub fn reports_to_compare() -> sql.Rows<Reports> { Reports.rows().read_only() }
+pub fn edit_drafts() -> Editable<Reports> { Reports.rows().where("signed_at is null") }

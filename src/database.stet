@@ -71,5 +71,38 @@ pub Migrations is db.Schema {
         create index reading_by_marker on reading (marker_id, id)
         """,
     ),
+    // A building's reports form one chain: it has one first report, and each is replaced at most
+    // once. A report with no signature is a draft.
+    db.step(
+      "create_report",
+      """
+        create table report (
+          id bigserial primary key,
+          revision bigint not null default 1,
+          building_id bigint not null references building,
+          reading_id bigint not null,
+          marker_id bigint not null references marker,
+          marker_mm integer not null,
+          rise_mm integer not null,
+          floor_mm integer not null,
+          flood_mm integer not null,
+          side text not null,
+          replaces bigint,
+          signed_by bigint references account,
+          signed_at timestamptz,
+          constraint floor_is_exact check (floor_mm = marker_mm + rise_mm),
+          constraint side_is_right
+            check (side = case when floor_mm < flood_mm then 'below' else 'at_or_above' end),
+          constraint signature_is_whole check ((signed_by is null) = (signed_at is null)),
+          constraint replaced_once unique (replaces),
+          unique (building_id, id),
+          foreign key (building_id, replaces) references report (building_id, id),
+          foreign key (building_id, reading_id) references reading (building_id, id));
+        create unique index one_first_report on report (building_id) where replaces is null;
+        create unique index one_draft on report (building_id) where signed_at is null;
+        create index report_by_marker on report (marker_id, id);
+        create index report_by_reading on report (reading_id)
+        """,
+    ),
   ]
 }

@@ -15,6 +15,7 @@ import ./database
 import ./datums
 import ./markers
 import ./readings
+import ./reports
 
 fn add_routes(edit router: http.Router<Text>) {
   accounts.add_routes(edit router)
@@ -22,6 +23,7 @@ fn add_routes(edit router: http.Router<Text>) {
   markers.add_routes(edit router)
   buildings.add_routes(edit router)
   readings.add_routes(edit router)
+  reports.add_routes(edit router)
   router.health("/healthz", () => true)
 }
 

@@ -10,6 +10,7 @@ import server/row_ids { Id }
 import server/verbs { Verbs }
 import ./access { Buildings, FieldWorker, Markers, Readings }
 import ./buildings
+import ./drafts
 import ./heights { Millimeters }
 import ./markers
 import ./paging { Paging }
@@ -56,9 +57,11 @@ fn add_reading(worker: FieldWorker, edit tx: Tx, new: NewReading) -> Created<Rea
     )
   }
 
-  Created(row.required(tx.execute_one<Reading>("""
+  reading = row.required(tx.execute_one<Reading>("""
     insert into {access.edit_readings(worker)} (building_id, marker_id, datum_id, rise_mm, entered_by)
     values ({building.id}, {marker.id}, {marker.datum_id}, {new.rise_mm}, {worker.account_id})
     returning *
-    """)))
+    """))
+  _ = drafts.refresh(edit tx, [building.id.value])
+  Created(reading)
 }

@@ -59,5 +59,17 @@ pub fn Practice.measure(self, building: Int, marker: Int, rise_mm: Int) -> Reply
   @crew.post("/readings", body.finish())
 }
 
+// Adds a building whose flood level is 3200 mm, with one reading.
+pub fn Practice.survey(self, marker: Int, rise_mm: Int) -> Int {
+  building = @add_building(3200)
+  expect @measure(building, marker, rise_mm).status() == 201
+  building
+}
+
+pub fn Practice.newest_report(self, building: Int) -> Reply {
+  reports = @clerk.get("/reports?building_id={building}")
+  @clerk.get("/reports/{reports.int_at("items.{reports.int_at("items.size") - 1}.id")}")
+}
+
 // Returns a refusal's status and code, as in "409 name_taken".
 pub fn refusal(reply: Reply) -> Text { "{reply.status()} {reply.text_at("code")}" }
