@@ -90,6 +90,8 @@ pub Office is verbs.Caller<Text> {
   }
 }
 
+pub fn Surveyor.in_office(self) -> Office { Office {} }
+
 // ## Tables
 // The whole register belongs to one practice, so rows have no owners.
 
@@ -104,6 +106,10 @@ Accounts is tables.Shared {
 }
 
 pub fn edit_accounts(_: Staff<Text>) -> Editable<Accounts> { Accounts.rows() }
+
+pub data AccountName is Row { id: Int, name: Text }
+
+pub fn account_names() -> sql.Rows<AccountName> { "select id, name from {Accounts.rows()}" }
 
 pub type Datums {}
 
@@ -178,6 +184,10 @@ pub Reports is row_ids.Table {
 }
 
 pub fn reports(_: Office) -> sql.Rows<Reports> { Reports.rows().read_only() }
+
+pub fn drafts_to_sign(_: Surveyor) -> Editable<Reports> {
+  Reports.rows().where("signed_at is null")
+}
 
 // A crew's reading changes a draft too, so these ask for no role. package.stet lets only
 // drafts.stet call them.

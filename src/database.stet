@@ -1,5 +1,6 @@
 // The tables, and the rules that the database itself keeps about their rows.
 import server/db
+import server/db_rules
 import server/idempotency_sql
 
 pub type Migrations {}
@@ -102,6 +103,16 @@ pub Migrations is db.Schema {
         create unique index one_draft on report (building_id) where signed_at is null;
         create index report_by_marker on report (marker_id, id);
         create index report_by_reading on report (reading_id)
+        """,
+    ),
+    db_rules.on_update("signed_report_is_final", "report", "old.signed_at is null"),
+    db_rules.on_delete("signed_report_is_kept", "report", "old.signed_at is null"),
+    db_rules.on_insert(
+      "only_signed_reports_are_replaced",
+      "report",
+      """
+        new.replaces is null
+        or exists (select 1 from report earlier where earlier.id = new.replaces and earlier.signed_at is not null)
         """,
     ),
   ]

@@ -6,14 +6,21 @@ import server/db { Page, Tx }
 import server/http
 import server/row_ids { Id }
 import server/verbs { Verbs }
-import ./access { Office, Reports }
+import ./access { Office, Reports, Surveyor }
 import ./heights { Side }
 import ./paging { Paging }
 
 pub fn add_routes(edit router: http.Router<Text>) {
   router.read("GET /reports", list_reports)
   router.query("GET /reports/:id", show_report)
+  router.change("POST /reports/:id/sign", sign)
 }
+
+// A signed report is `current` until it has a replacement, `must_reissue` while that's a draft, and
+// `superseded` once that's signed.
+type Status = draft | current | must_reissue | superseded
+Status is Json
+Status is Row
 
 data Report is Row {
   id: Id<Reports>,
@@ -28,29 +35,75 @@ data Report is Row {
   floor_mm: Int,
   flood_mm: Int,
   side: Side,
+  replaces: Int?,
+  signed_by: Int?,
+  surveyor: Text?,
+  signed_at: Moment?,
+
+  // These two come from the report's replacement, so they aren't part of what's signed.
+  status: Status,
+  replacement_id: Int?,
 }
 
 Report is Json { writes_null = true }
 
-// An address and a datum's name never change, so a report needs no copy of them.
+// An address and the names never change, so a report needs no copy of them.
 fn all_reports(office: Office) -> sql.Rows<Report> {
+  reports = access.reports(office)
   """
-    select report.*, building.address, datum.name as datum
-    from {access.reports(office)}
+    select report.*, building.address, datum.name as datum, account.name as surveyor,
+      replacement.id as replacement_id,
+      case
+        when report.signed_at is null then 'draft'
+        when replacement.id is null then 'current'
+        when replacement.signed_at is null then 'must_reissue'
+        else 'superseded'
+      end as status
+    from {reports}
     join {access.buildings()} on building.id = report.building_id
     join {access.datums()} on datum.id = building.datum_id
+    left join {access.account_names()} account on account.id = report.signed_by
+    left join {reports} replacement on replacement.replaces = report.id
     """
 }
 
-data Filter is http.Query { building_id: Int? = none, marker_id: Int? = none }
+fn find(edit tx: Tx, office: Office, id: Id<Reports>) -> Report {
+  tx.find<Report>(all_reports(office), id) else fail error.new(404, code: "no_such_report")
+}
+
+data Filter is http.Query {
+  building_id: Int? = none,
+  marker_id: Int? = none,
+  status: Status? = none,
+}
 
 fn list_reports(office: Office, filter: Filter, paging: Paging) -> Page<Report> {
   var rows = all_reports(office)
   if filter.building_id is some(id) { rows = rows.where("building_id = {id}") }
   if filter.marker_id is some(id) { rows = rows.where("marker_id = {id}") }
+  if filter.status is some(status) { rows = rows.where("status = {status}") }
   db.page<Report>(rows, "id", paging.page())
 }
 
-fn show_report(office: Office, edit tx: Tx, id: Id<Reports>) -> Report {
-  tx.find<Report>(all_reports(office), id) else fail error.new(404, code: "no_such_report")
+fn show_report(office: Office, edit tx: Tx, id: Id<Reports>) -> Report { find(edit tx, office, id) }
+
+// A draft can be recomputed while the surveyor reads it, so they say which revision they read.
+data Signature is Json { revision: Int }
+
+fn sign(surveyor: Surveyor, edit tx: Tx, id: Id<Reports>, signature: Signature) -> Report {
+  office = surveyor.in_office()
+  report = find(edit tx, office, id)
+  if report.status != :draft { fail error.conflict(code: "already_signed") }
+  if report.revision != signature.revision {
+    fail error.conflict(
+      "That isn't the draft's latest revision. Read it again.",
+      code: "draft_changed",
+    )
+  }
+
+  tx.must_change("""
+    update {access.drafts_to_sign(surveyor)} set signed_by = {surveyor.account_id}, signed_at = now()
+    where id = {id}
+    """)
+  find(edit tx, office, id)
 }

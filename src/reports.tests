@@ -1,4 +1,5 @@
 import keys
+import tasks
 import server/scenarios
 import ./scenes { refusal, test_keys, with_practice }
 
@@ -19,5 +20,47 @@ test "a reading makes a draft, and a newer one recomputes it" {
     expect (again.int_at("floor_mm"), again.text_at("side")) == (3200, "at_or_above")
     expect practice.clerk.get("/reports?marker_id={marker}").int_at("items.size") == 1
     expect refusal(practice.clerk.get("/reports/9")) == "404 no_such_report"
+  })
+}
+
+test "a signed report stays as it was, while its replacement is prepared and signed" {
+  with_practice(practice => {
+    marker = practice.add_marker(3000)
+    building = practice.survey(marker, 250)
+    signed = practice.sign(practice.newest_report(building))
+    id = signed.int_at("id")
+    expect (signed.text_at("status"), signed.text_at("surveyor")) == ("current", "sue")
+    expect refusal(practice.sign(signed)) == "409 already_signed"
+
+    _ = practice.measure(building, marker, 100)
+    replacement = practice.newest_report(building)
+    expect (replacement.int_at("replaces"), replacement.int_at("floor_mm")) == (id, 3100)
+    expect practice.clerk.get("/reports?status=must_reissue").int_at("items.0.id") == id
+
+    replacement_id = practice.issue(building)
+    expect practice.clerk.get("/reports?status=must_reissue").int_at("items.size") == 0
+    expect practice.clerk.get("/reports/{id}").body == signed.body.replace(
+      `"status":"current","replacement_id":null`,
+      "\"status\":\"superseded\",\"replacement_id\":{replacement_id}",
+    )
+  })
+}
+
+test "a draft that has changed since the surveyor read it isn't signed" {
+  with_practice(practice => {
+    marker = practice.add_marker(3000)
+    building = practice.survey(marker, 250)
+    seen = practice.newest_report(building)
+    _ = practice.measure(building, marker, 100)
+    expect refusal(practice.sign(seen)) == "409 draft_changed"
+    expect practice.status_of(seen.int_at("id")) == "draft"
+  })
+}
+
+test "of two signatures at once, one is taken" {
+  with_practice(practice => {
+    draft = practice.newest_report(practice.survey(practice.add_marker(3000), 250))
+    statuses = simulate(only: [], () => tasks.map_index(2, _ => practice.sign(draft).status()))
+    expect statuses.sorted() == [200, 409]
   })
 }

@@ -71,5 +71,18 @@ pub fn Practice.newest_report(self, building: Int) -> Reply {
   @clerk.get("/reports/{reports.int_at("items.{reports.int_at("items.size") - 1}.id")}")
 }
 
+// Signs a report as it was when it was read.
+pub fn Practice.sign(self, report: Reply) -> Reply {
+  body = json.object().put("revision", report.int_at("revision")).finish()
+  @surveyor.post("/reports/{report.int_at("id")}/sign", body)
+}
+
+// Signs the building's draft, and returns its id.
+pub fn Practice.issue(self, building: Int) -> Int { @sign(@newest_report(building)).int_at("id") }
+
+pub fn Practice.status_of(self, report: Int) -> Text {
+  @clerk.get("/reports/{report}").text_at("status")
+}
+
 // Returns a refusal's status and code, as in "409 name_taken".
 pub fn refusal(reply: Reply) -> Text { "{reply.status()} {reply.text_at("code")}" }

@@ -1,0 +1,63 @@
+// These go behind the server's back, to show that the database keeps the rules by itself.
+import keys
+import sql
+import server/db
+import server/scenarios
+import server/test_db
+import ./scenes { test_keys, with_practice }
+
+with scenarios
+with Keys, keys.KeyChecks = test_keys()
+
+// Returns what the database says against the statement, or "saved".
+fn attempt(statement: sql.Statement) -> Text {
+  with db.Pool = db.new_pool(), db.Db = test_db.of_scene() {
+    _ = db.execute(statement) catch e { return "{e.detail()}" }
+  }
+
+  "saved"
+}
+
+fn copy_first_report(replaces: Int?) -> Text {
+  attempt("""
+    insert into report (building_id, reading_id, marker_id, marker_mm, rise_mm, floor_mm, flood_mm,
+      side, signed_by, signed_at, replaces)
+    select building_id, reading_id, marker_id, marker_mm, rise_mm, floor_mm, flood_mm,
+      side, 1, now(), {replaces}
+    from report where id = 1
+    """)
+}
+
+test "the database won't change or delete a signed report" {
+  with_practice(practice => {
+    _ = practice.issue(practice.survey(practice.add_marker(3000), 250))
+    expect attempt("update report set revision = 2").contains("signed_report_is_final")
+    expect attempt("update report set signed_at = null, signed_by = null")
+      .contains("signed_report_is_final")
+    expect attempt("delete from report").contains("signed_report_is_kept")
+  })
+}
+
+test "the database keeps a building's reports in one chain" {
+  with_practice(practice => {
+    building = practice.survey(practice.add_marker(3000), 250)
+    expect copy_first_report(replaces: 1).contains("only_signed_reports_are_replaced")
+    _ = practice.issue(building)
+    expect copy_first_report(replaces: none).contains("one_first_report")
+    expect copy_first_report(replaces: 1) == "saved"
+    expect copy_first_report(replaces: 1).contains("replaced_once")
+  })
+}
+
+test "the database refuses a wrong floor, a wrong side, and a mix of zero levels" {
+  with_practice(practice => {
+    _ = practice.survey(practice.add_marker(3000), 250)
+    other = practice.on_other_datum()
+    expect attempt("update report set floor_mm = 3251").contains("floor_is_exact")
+    expect attempt("update report set side = 'below'").contains("side_is_right")
+    expect attempt("update marker set datum_id = {other.datum}")
+      .contains("reading_datum_id_marker_id_fkey")
+    expect attempt("update building set datum_id = {other.datum}")
+      .contains("reading_datum_id_building_id_fkey")
+  })
+}
