@@ -141,6 +141,12 @@ pub Markers is row_ids.Table {
 pub fn markers() -> sql.Rows<Markers> { Markers.rows().read_only() }
 pub fn edit_markers(_: Surveyor) -> Editable<Markers> { Markers.rows() }
 
+pub type History {}
+History is tables.Shared { name = "marker_change" }
+
+pub fn history() -> sql.Rows<History> { History.rows().read_only() }
+pub fn edit_history(_: Surveyor) -> Editable<History> { History.rows() }
+
 pub type Buildings {}
 
 Buildings is tables.Shared {

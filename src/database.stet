@@ -115,5 +115,20 @@ pub Migrations is db.Schema {
         or exists (select 1 from report earlier where earlier.id = new.replaces and earlier.signed_at is not null)
         """,
     ),
+    db.step(
+      "create_marker_change",
+      """
+        create table marker_change (
+          id bigserial primary key,
+          marker_id bigint not null references marker on delete cascade,
+          kind text not null,
+          from_mm integer not null,
+          to_mm integer not null,
+          reason text not null,
+          made_by bigint not null references account,
+          made_at timestamptz not null default now());
+        create index marker_change_by_marker on marker_change (marker_id, id)
+        """,
+    ),
   ]
 }

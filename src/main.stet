@@ -11,6 +11,7 @@ import server/http
 import ./access
 import ./accounts
 import ./buildings
+import ./corrections
 import ./database
 import ./datums
 import ./markers
@@ -24,6 +25,7 @@ fn add_routes(edit router: http.Router<Text>) {
   buildings.add_routes(edit router)
   readings.add_routes(edit router)
   reports.add_routes(edit router)
+  corrections.add_routes(edit router)
   router.health("/healthz", () => true)
 }
 

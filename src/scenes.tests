@@ -84,5 +84,15 @@ pub fn Practice.status_of(self, report: Int) -> Text {
   @clerk.get("/reports/{report}").text_at("status")
 }
 
+pub fn Practice.correct(self, marker: Int, height_mm: Int) -> Reply {
+  body = json.object().put("height_mm", height_mm).put("reason", "leveled again").finish()
+  @surveyor.post("/markers/{marker}/correct", body)
+}
+
+// Returns how many drafts a change has prepared, recomputed and withdrawn.
+pub fn redrafted(reply: Reply) -> List<Int> {
+  ["prepared", "recomputed", "withdrawn"].map(count => reply.int_at("drafts.{count}"))
+}
+
 // Returns a refusal's status and code, as in "409 name_taken".
 pub fn refusal(reply: Reply) -> Text { "{reply.status()} {reply.text_at("code")}" }

@@ -1,0 +1,95 @@
+import keys
+import tasks
+import server/scenarios
+import ./scenes { redrafted, refusal, test_keys, with_practice }
+
+with scenarios
+with Keys, keys.KeyChecks = test_keys()
+
+test "a correction recomputes drafts and prepares replacements, for that marker only" {
+  with_practice(practice => {
+    (marker, other) = (practice.add_marker(3000), practice.add_marker(3000))
+    (drafted, issued) = (practice.survey(marker, 400), practice.survey(marker, 250))
+    signed = practice.issue(issued)
+    untouched = practice.issue(practice.survey(other, 250))
+
+    reply = practice.correct(marker, 2949)
+    expect reply.int_at("marker.height_mm") == 2949 and redrafted(reply) == [1, 1, 0]
+    expect practice.newest_report(drafted).int_at("floor_mm") == 3349
+    replacement = practice.newest_report(issued)
+    expect (replacement.int_at("replaces"), replacement.int_at("floor_mm")) == (signed, 3199)
+    expect practice.clerk.get("/reports/{signed}").int_at("floor_mm") == 3250
+    expect [signed, untouched].map(id => practice.status_of(id)) == ["must_reissue", "current"]
+
+    entry = practice.crew.get("/markers/{marker}/history")
+    expect (entry.int_at("items.0.from_mm"), entry.int_at("items.0.to_mm")) == (3000, 2949)
+    expect entry.text_at("items.0.reason") == "leveled again"
+    expect refusal(practice.correct(9, 0)) == "404 no_such_marker"
+  })
+}
+
+test "a second correction reuses the replacement, and undoing both withdraws it" {
+  with_practice(practice => {
+    marker = practice.add_marker(3000)
+    signed = practice.issue(practice.survey(marker, 250))
+    expect redrafted(practice.correct(marker, 3000)) == [0, 0, 0]
+    expect redrafted(practice.correct(marker, 3001)) == [1, 0, 0]
+    expect redrafted(practice.correct(marker, 3002)) == [0, 1, 0]
+    expect redrafted(practice.correct(marker, 3000)) == [0, 0, 1]
+    expect practice.status_of(signed) == "current"
+  })
+}
+
+test "a correction leaves a building alone that has since been measured from another marker" {
+  with_practice(practice => {
+    (first, second) = (practice.add_marker(3000), practice.add_marker(2000))
+    building = practice.survey(first, 250)
+    _ = practice.issue(building)
+    _ = practice.measure(building, second, 1250)
+    _ = practice.issue(building)
+    expect redrafted(practice.correct(first, 2900)) == [0, 0, 0]
+  })
+}
+
+test "a correction that races a signature and a reading misses neither building" {
+  with_practice(practice => {
+    marker = practice.add_marker(3000)
+    (drafted, new) = (practice.survey(marker, 250), practice.add_building(3200))
+    seen = practice.newest_report(drafted)
+    replies = simulate(only: [], () => tasks.map_index(3, i => match i {
+      0 => practice.sign(seen)
+      1 => practice.correct(marker, 2900)
+      else => practice.measure(new, marker, 250)
+    }))
+
+    expect (replies[1].status(), replies[2].status()) == (200, 201)
+    if replies[0].status() == 200 {
+      expect replies[0].int_at("floor_mm") == 3250
+      expect practice.status_of(seen.int_at("id")) == "must_reissue"
+    } else {
+      expect refusal(replies[0]) == "409 draft_changed"
+    }
+
+    expect [drafted, new].all(
+      building => practice.newest_report(building).int_at("floor_mm") == 3150
+    )
+  })
+}
+
+test "whatever fails, a correction is saved with its replacement, and a retry doesn't repeat it" {
+  set_time_limit(5m)
+  with_practice(practice => {
+    marker = practice.add_marker(3000)
+    building = practice.survey(marker, 250)
+    _ = practice.issue(building)
+    surveyor = practice.surveyor.with_header("idempotency-key", "k")
+    retrying = scenes.Practice { ..copy practice, surveyor }
+
+    _ = simulate(() => retrying.correct(marker, 2900))
+    height = practice.crew.get("/markers/{marker}").int_at("height_mm")
+    expect practice.newest_report(building).int_at("marker_mm") == height
+
+    expect redrafted(retrying.correct(marker, 2900)) == [1, 0, 0]
+    expect practice.crew.get("/markers/{marker}/history").int_at("items.size") == 1
+  })
+}
