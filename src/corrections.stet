@@ -1,4 +1,5 @@
 // The surveyor's changes to markers that are already in the register, and the history of those.
+import error
 import format
 import json { Json }
 import sql { Row }
@@ -16,9 +17,10 @@ import ./words { Line }
 pub fn add_routes(edit router: http.Router<Text>) {
   router.query("GET /markers/:id/history", list_history)
   router.change("POST /markers/:id/correct", correct)
+  router.change("POST /markers/:id/merge", merge)
 }
 
-type Kind = corrected
+type Kind = corrected | merged
 Kind is Json
 Kind is Row
 
@@ -27,6 +29,7 @@ data Change is Json, Row {
   kind: Kind,
   from_mm: Millimeters,
   to_mm: Millimeters,
+  merged_into: Int? = none,
   reason: Text,
   made_by: Int,
 }
@@ -44,26 +47,66 @@ data Outcome is Json { marker: Marker, drafts: Redrafted }
 data Correction is Json { height_mm: Millimeters, reason: Line }
 
 fn correct(surveyor: Surveyor, edit tx: Tx, id: Id<Markers>, correction: Correction) -> Outcome {
-  marker = markers.find(edit tx, id)
-  corrected = Marker { ..copy marker, height_mm: correction.height_mm }
-  tx.save(access.edit_markers(surveyor), marker, corrected)
+  marker = markers.find_unmerged(edit tx, id)
+  entries = markers.entries_of(edit tx, id)
+  tx.execute("""
+    update {access.edit_markers(surveyor)} set height_mm = {correction.height_mm}
+    where id = any({entries})
+    """)
   tx.insert(access.edit_history(surveyor), Change {
     marker_id: id,
     kind: :corrected,
     from_mm: marker.height_mm,
-    to_mm: corrected.height_mm,
+    to_mm: correction.height_mm,
     reason: correction.reason,
     made_by: surveyor.account_id,
   })
 
-  Outcome {
-    marker: corrected,
-    drafts: drafts.refresh(edit tx, buildings_measured_from(edit tx, id)),
+  Outcome { marker: markers.find(edit tx, id), drafts: redraft(edit tx, entries) }
+}
+
+data Merge is Json { into: Id<Markers>, reason: Line }
+
+// The path names the duplicate. The survivor is left as it is, so its height is the one that
+// counts.
+fn merge(surveyor: Surveyor, edit tx: Tx, id: Id<Markers>, request: Merge) -> Outcome {
+  duplicate = markers.find_unmerged(edit tx, id)
+  survivor = markers.find_unmerged(edit tx, request.into)
+  require_mergeable(duplicate, survivor)
+
+  entries = markers.entries_of(edit tx, id)
+  tx.execute("""
+    update {access.edit_markers(surveyor)}
+    set merged_into = {survivor.id}, height_mm = {survivor.height_mm} where id = any({entries})
+    """)
+  tx.insert(access.edit_history(surveyor), Change {
+    marker_id: id,
+    kind: :merged,
+    from_mm: duplicate.height_mm,
+    to_mm: survivor.height_mm,
+    merged_into: survivor.id.value,
+    reason: request.reason,
+    made_by: surveyor.account_id,
+  })
+
+  Outcome { marker: markers.find(edit tx, id), drafts: redraft(edit tx, entries) }
+}
+
+fn require_mergeable(duplicate: Marker, survivor: Marker) {
+  if duplicate.id == survivor.id {
+    fail error.conflict("A marker can't be merged into itself.", code: "same_marker")
+  }
+
+  if duplicate.datum_id != survivor.datum_id {
+    fail error.conflict("Those are measured from different zero levels.", code: "different_datums")
   }
 }
 
-fn buildings_measured_from(edit tx: Tx, id: Id<Markers>) -> List<Int> {
-  tx.all<Int>("""
-    select distinct building_id from {access.readings()} where marker_id = {id} order by building_id
+// Refreshes the draft of every building that has been measured from one of these entries.
+fn redraft(edit tx: Tx, entries: [Int]) -> Redrafted {
+  building_ids = tx.all<Int>("""
+    select distinct building_id from {access.readings()} where marker_id = any({entries})
+    order by building_id
     """)
+  drafts.refresh(edit tx, building_ids)
 }

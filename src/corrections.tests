@@ -93,3 +93,60 @@ test "whatever fails, a correction is saved with its replacement, and a retry do
     expect practice.crew.get("/markers/{marker}/history").int_at("items.size") == 1
   })
 }
+
+test "a merged entry's buildings follow the survivor, through later merges and corrections" {
+  with_practice(practice => {
+    (a, b, c) = (practice.add_marker(3000), practice.add_marker(3010), practice.add_marker(3020))
+    building = practice.survey(a, 250)
+    _ = practice.issue(building)
+    on_survivor = practice.issue(practice.survey(c, 250))
+
+    expect redrafted(practice.merge(a, into: b)) == [1, 0, 0]
+    expect practice.newest_report(building).int_at("floor_mm") == 3260
+    expect redrafted(practice.merge(b, into: c)) == [0, 1, 0]
+    expect practice.status_of(on_survivor) == "current"
+    expect redrafted(practice.correct(c, 3030)) == [1, 1, 0]
+
+    draft = practice.newest_report(building)
+    expect (draft.int_at("marker_id"), draft.int_at("floor_mm")) == (c, 3280)
+    entry = practice.crew.get("/markers/{a}")
+    expect (entry.int_at("merged_into"), entry.int_at("height_mm")) == (c, 3030)
+    expect practice.crew.get("/markers/{a}/history").int_at("items.0.from_mm") == 3000
+  })
+}
+
+test "a merge of equal heights reissues nothing, but a later correction does" {
+  with_practice(practice => {
+    (duplicate, survivor) = (practice.add_marker(3000), practice.add_marker(3000))
+    _ = practice.issue(practice.survey(duplicate, 250))
+    expect redrafted(practice.merge(duplicate, into: survivor)) == [0, 0, 0]
+    expect redrafted(practice.correct(survivor, 3001)) == [1, 0, 0]
+  })
+}
+
+test "a merge needs two unmerged entries with the same zero level" {
+  with_practice(practice => {
+    (a, b) = (practice.add_marker(3000), practice.add_marker(3000))
+    foreign = practice.on_other_datum().add_marker(3000)
+    expect refusal(practice.merge(a, into: foreign)) == "409 different_datums"
+    expect refusal(practice.merge(a, into: a)) == "409 same_marker"
+    expect refusal(practice.merge(a, into: 9)) == "404 no_such_marker"
+
+    expect practice.merge(a, into: b).status() == 200
+    expect refusal(practice.merge(a, into: b)) == "409 marker_merged"
+    expect refusal(practice.merge(b, into: a)) == "409 marker_merged"
+    expect refusal(practice.correct(a, 1)) == "409 marker_merged"
+    expect refusal(practice.measure(practice.add_building(0), a, 1)) == "409 marker_merged"
+  })
+}
+
+test "when two entries are merged into each other at once, one survives" {
+  with_practice(practice => {
+    ids = [practice.add_marker(3000), practice.add_marker(3010)]
+    statuses = simulate(only: [], () => {
+      tasks.map_index(2, i => practice.merge(ids[i], into: ids[1 - i]).status())
+    })
+
+    expect statuses.sorted() == [200, 409]
+  })
+}

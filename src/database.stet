@@ -130,5 +130,30 @@ pub Migrations is db.Schema {
         create index marker_change_by_marker on marker_change (marker_id, id)
         """,
     ),
+    // A merged entry stays, so that readings and signed reports needn't change. All of a marker's
+    // entries have the same survivor_id.
+    db.step(
+      "merge_markers",
+      """
+        alter table marker
+          add merged_into bigint check (merged_into <> id),
+          add survivor_id bigint not null generated always as (coalesce(merged_into, id)) stored,
+          add constraint merged_within_datum foreign key (datum_id, merged_into)
+            references marker (datum_id, id);
+        create index marker_by_survivor on marker (survivor_id);
+        create index marker_by_merged_into on marker (merged_into);
+        alter table marker_change add merged_into bigint
+        """,
+    ),
+    db_rules.always(
+      "merged_entry_follows_survivor",
+      "marker",
+      """
+        merged_into is null or exists (
+          select 1 from marker survivor
+          where survivor.id = marker.merged_into and survivor.merged_into is null
+            and survivor.height_mm = marker.height_mm)
+        """,
+    ),
   ]
 }

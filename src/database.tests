@@ -61,3 +61,18 @@ test "the database refuses a wrong floor, a wrong side, and a mix of zero levels
       .contains("reading_datum_id_building_id_fkey")
   })
 }
+
+test "the database won't merge across zero levels, or let a merged entry stray" {
+  with_practice(practice => {
+    (first, second) = (practice.add_marker(3000), practice.add_marker(3000))
+    foreign = practice.on_other_datum().add_marker(3000)
+    expect attempt("update marker set merged_into = {first} where id = {foreign}")
+      .contains("merged_within_datum")
+
+    expect practice.merge(first, into: second).status() == 200
+    expect attempt("update marker set height_mm = 1 where id = {second}")
+      .contains("merged_entry_follows_survivor")
+    expect attempt("update marker set merged_into = {first} where id = {second}")
+      .contains("merged_entry_follows_survivor")
+  })
+}

@@ -71,7 +71,8 @@ data Facts is Row { building_id: Int, basis: Basis }
 fn load_facts(edit tx: Tx, building_ids: [Int]) -> Map<Int, Basis> {
   rows = tx.all<Facts>("""
     select distinct on (reading.building_id) reading.building_id, reading.id as reading_id,
-      marker.id as marker_id, marker.height_mm as marker_mm, reading.rise_mm, building.flood_mm
+      marker.survivor_id as marker_id, marker.height_mm as marker_mm, reading.rise_mm,
+      building.flood_mm
     from {access.readings()}
     join {access.buildings()} on building.id = reading.building_id
     join {access.markers()} on marker.id = reading.marker_id

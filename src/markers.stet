@@ -19,15 +19,35 @@ pub fn add_routes(edit router: http.Router<Text>) {
   router.change("POST /markers", add_marker)
 }
 
-pub data Marker is Json, Row {
+// An entry in the register. One that has been merged points straight at the marker's surviving
+// entry, and has that one's height.
+pub data Marker is Row {
   id: Id<Markers>,
   name: Text,
   datum_id: Id<Datums>,
   height_mm: Millimeters,
+  merged_into: Int?,
 }
+
+pub Marker is Json { writes_null = true }
 
 pub fn find(edit tx: Tx, id: Id<Markers>) -> Marker {
   tx.find<Marker>(access.markers(), id) else fail error.new(404, code: "no_such_marker")
+}
+
+// Like `find`, but refuses an entry that has been merged, since its height is no longer its own.
+pub fn find_unmerged(edit tx: Tx, id: Id<Markers>) -> Marker {
+  marker = find(edit tx, id)
+  if marker.merged_into is some(survivor) {
+    fail error.conflict("That entry was merged into marker {survivor}.", code: "marker_merged")
+  }
+
+  marker
+}
+
+// Returns the ids of a surviving entry and of those that were merged into it.
+pub fn entries_of(edit tx: Tx, id: Id<Markers>) -> List<Int> {
+  tx.all<Int>("select id from {access.markers()} where survivor_id = {id}")
 }
 
 data Filter is http.Query { datum_id: Int? = none }

@@ -89,6 +89,11 @@ pub fn Practice.correct(self, marker: Int, height_mm: Int) -> Reply {
   @surveyor.post("/markers/{marker}/correct", body)
 }
 
+pub fn Practice.merge(self, duplicate: Int, into: Int) -> Reply {
+  body = json.object().put("into", into).put("reason", "one brass disk").finish()
+  @surveyor.post("/markers/{duplicate}/merge", body)
+}
+
 // Returns how many drafts a change has prepared, recomputed and withdrawn.
 pub fn redrafted(reply: Reply) -> List<Int> {
   ["prepared", "recomputed", "withdrawn"].map(count => reply.int_at("drafts.{count}"))
