@@ -18,9 +18,10 @@ pub fn add_routes(edit router: http.Router<Text>) {
   router.query("GET /markers/:id/history", list_history)
   router.change("POST /markers/:id/correct", correct)
   router.change("POST /markers/:id/merge", merge)
+  router.change("POST /markers/:id/retire", retire)
 }
 
-type Kind = corrected | merged
+type Kind = corrected | merged | retired
 Kind is Json
 Kind is Row
 
@@ -77,7 +78,9 @@ fn merge(surveyor: Surveyor, edit tx: Tx, id: Id<Markers>, request: Merge) -> Ou
   entries = markers.entries_of(edit tx, id)
   tx.execute("""
     update {access.edit_markers(surveyor)}
-    set merged_into = {survivor.id}, height_mm = {survivor.height_mm} where id = any({entries})
+    set merged_into = {survivor.id}, height_mm = {survivor.height_mm},
+      is_retired = {survivor.is_retired}
+    where id = any({entries})
     """)
   tx.insert(access.edit_history(surveyor), Change {
     marker_id: id,
@@ -100,6 +103,28 @@ fn require_mergeable(duplicate: Marker, survivor: Marker) {
   if duplicate.datum_id != survivor.datum_id {
     fail error.conflict("Those are measured from different zero levels.", code: "different_datums")
   }
+}
+
+data Retirement is Json { reason: Line }
+
+// A retired marker takes no new readings. Its height is still what it was, so no report changes.
+fn retire(surveyor: Surveyor, edit tx: Tx, id: Id<Markers>, retirement: Retirement) -> Outcome {
+  marker = markers.find_unmerged(edit tx, id)
+  if marker.is_retired { fail error.conflict(code: "marker_retired") }
+
+  tx.execute(
+    "update {access.edit_markers(surveyor)} set is_retired = true where survivor_id = {id}"
+  )
+  tx.insert(access.edit_history(surveyor), Change {
+    marker_id: id,
+    kind: :retired,
+    from_mm: marker.height_mm,
+    to_mm: marker.height_mm,
+    reason: retirement.reason,
+    made_by: surveyor.account_id,
+  })
+
+  Outcome { marker: markers.find(edit tx, id), drafts: Redrafted {} }
 }
 
 // Refreshes the draft of every building that has been measured from one of these entries.

@@ -150,3 +150,18 @@ test "when two entries are merged into each other at once, one survives" {
     expect statuses.sorted() == [200, 409]
   })
 }
+
+test "a retired marker takes no readings, but its reports stand and can be corrected" {
+  with_practice(practice => {
+    marker = practice.add_marker(3000)
+    building = practice.survey(marker, 250)
+    signed = practice.issue(building)
+
+    expect practice.retire(marker).json_at("marker.is_retired") == "true"
+    expect refusal(practice.retire(marker)) == "409 marker_retired"
+    expect refusal(practice.measure(building, marker, 1)) == "409 marker_retired"
+    expect practice.status_of(signed) == "current"
+    expect redrafted(practice.correct(marker, 2900)) == [1, 0, 0]
+    expect practice.sign(practice.newest_report(building)).status() == 200
+  })
+}

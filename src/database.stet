@@ -155,5 +155,6 @@ pub Migrations is db.Schema {
             and survivor.height_mm = marker.height_mm)
         """,
     ),
+    db.step("retire_markers", "alter table marker add is_retired boolean not null default false"),
   ]
 }

@@ -76,3 +76,16 @@ test "the database won't merge across zero levels, or let a merged entry stray" 
       .contains("merged_entry_follows_survivor")
   })
 }
+
+test "the database won't delete a marker that a reading depends on" {
+  with_practice(practice => {
+    (duplicate, survivor) = (practice.add_marker(3000), practice.add_marker(3000))
+
+    // The report is signed first, so that no draft names the survivor and holds it that way.
+    _ = practice.issue(practice.survey(duplicate, 250))
+    _ = practice.merge(duplicate, into: survivor)
+    expect attempt("delete from marker where id = {duplicate}")
+      .contains("reading_datum_id_marker_id_fkey")
+    expect attempt("delete from marker where id = {survivor}").contains("merged_within_datum")
+  })
+}

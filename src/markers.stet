@@ -17,15 +17,17 @@ pub fn add_routes(edit router: http.Router<Text>) {
   router.read("GET /markers", list_markers)
   router.query("GET /markers/:id", show_marker)
   router.change("POST /markers", add_marker)
+  router.change("DELETE /markers/:id", delete_marker)
 }
 
 // An entry in the register. One that has been merged points straight at the marker's surviving
-// entry, and has that one's height.
+// entry, and has that one's height and is_retired.
 pub data Marker is Row {
   id: Id<Markers>,
   name: Text,
   datum_id: Id<Datums>,
   height_mm: Millimeters,
+  is_retired: Bool,
   merged_into: Int?,
 }
 
@@ -68,4 +70,17 @@ fn add_marker(surveyor: Surveyor, edit tx: Tx, new: NewMarker) -> Created<Marker
     insert into {access.edit_markers(surveyor)} (name, datum_id, height_mm)
     values ({new.name}, {datum.id}, {new.height_mm}) returning *
     """)))
+}
+
+// The entries that were merged into the marker go with it, so their readings hold it too.
+fn delete_marker(surveyor: Surveyor, edit tx: Tx, id: Id<Markers>) {
+  marker = find_unmerged(edit tx, id)
+  entries = entries_of(edit tx, marker.id)
+  reading =
+    tx.one<Int>("select id from {access.readings()} where marker_id = any({entries}) limit 1")
+  if reading is not none {
+    fail error.conflict("Readings depend on that marker. Retire it instead.", code: "marker_in_use")
+  }
+
+  tx.execute("delete from {access.edit_markers(surveyor)} where id = any({entries})")
 }

@@ -1,4 +1,5 @@
 import keys
+import tasks
 import server/scenarios
 import ./scenes { refusal, test_keys, with_practice }
 
@@ -33,5 +34,32 @@ test "a height is a whole number of millimeters, and is never rounded" {
     for height in ["10000000", "-10000000"] {
       expect practice.surveyor.post("/markers", new_marker(height)).json_at("height_mm") == height
     }
+  })
+}
+
+test "a marker is deleted only if none of its entries has a reading" {
+  with_practice(practice => {
+    ids = List.filled_by(4, _ => practice.add_marker(3000))
+    _ = practice.survey(ids[0], 250)
+    expect refusal(practice.surveyor.delete("/markers/{ids[0]}")) == "409 marker_in_use"
+    _ = practice.merge(ids[0], into: ids[1])
+    expect refusal(practice.surveyor.delete("/markers/{ids[0]}")) == "409 marker_merged"
+    expect refusal(practice.surveyor.delete("/markers/{ids[1]}")) == "409 marker_in_use"
+
+    _ = practice.merge(ids[2], into: ids[3])
+    expect practice.surveyor.delete("/markers/{ids[3]}").status() == 204
+    expect ids.map(id => practice.crew.get("/markers/{id}").status()) == [200, 200, 404, 404]
+  })
+}
+
+test "when a marker is measured from and deleted at once, only one of those happens" {
+  with_practice(practice => {
+    (marker, building) = (practice.add_marker(3000), practice.add_building(3200))
+    statuses = simulate(only: [], () => tasks.map_index(2, i => {
+      if i == 0 { return practice.measure(building, marker, 250).status() }
+      practice.surveyor.delete("/markers/{marker}").status()
+    }))
+
+    expect statuses == [201, 409] or statuses == [404, 204]
   })
 }

@@ -50,6 +50,7 @@ data NewReading is Json { building_id: Id<Buildings>, marker_id: Id<Markers>, ri
 fn add_reading(worker: FieldWorker, edit tx: Tx, new: NewReading) -> Created<Reading> {
   building = buildings.find(edit tx, new.building_id)
   marker = markers.find_unmerged(edit tx, new.marker_id)
+  if marker.is_retired { fail error.conflict(code: "marker_retired") }
   if marker.datum_id != building.datum_id {
     fail error.conflict(
       "That marker and the building's flood level are measured from different zero levels.",

@@ -94,6 +94,10 @@ pub fn Practice.merge(self, duplicate: Int, into: Int) -> Reply {
   @surveyor.post("/markers/{duplicate}/merge", body)
 }
 
+pub fn Practice.retire(self, marker: Int) -> Reply {
+  @surveyor.post("/markers/{marker}/retire", `{"reason":"lost to a storm"}`)
+}
+
 // Returns how many drafts a change has prepared, recomputed and withdrawn.
 pub fn redrafted(reply: Reply) -> List<Int> {
   ["prepared", "recomputed", "withdrawn"].map(count => reply.int_at("drafts.{count}"))
