@@ -176,6 +176,7 @@ pub Readings is row_ids.Table {
 
 pub fn readings() -> sql.Rows<Readings> { Readings.rows().read_only() }
 pub fn edit_readings(_: FieldWorker) -> Editable<Readings> { Readings.rows() }
+pub fn readings_to_delete(_: Surveyor) -> Editable<Readings> { Readings.rows() }
 
 pub type Reports {}
 

@@ -9,6 +9,7 @@ import server/row_ids { Id }
 import server/verbs { Verbs }
 import ./access { Buildings, Datums, Office }
 import ./datums
+import ./drafts { Redrafted }
 import ./heights { Millimeters }
 import ./paging { Paging }
 import ./words { Line }
@@ -17,6 +18,8 @@ pub fn add_routes(edit router: http.Router<Text>) {
   router.read("GET /buildings", list_buildings)
   router.query("GET /buildings/:id", show_building)
   router.change("POST /buildings", add_building)
+  router.change("PUT /buildings/:id/flood-level", set_flood_level)
+  router.change("DELETE /buildings/:id", delete_building)
 }
 
 // The flood level is a height above the datum.
@@ -47,4 +50,25 @@ fn add_building(office: Office, edit tx: Tx, new: NewBuilding) -> Created<Buildi
     insert into {access.edit_buildings(office)} (address, datum_id, flood_mm)
     values ({new.address}, {datum.id}, {new.flood_mm}) returning *
     """)))
+}
+
+data FloodLevel is Json { flood_mm: Millimeters }
+data Outcome is Json { building: Building, drafts: Redrafted }
+
+fn set_flood_level(office: Office, edit tx: Tx, id: Id<Buildings>, level: FloodLevel) -> Outcome {
+  before = find(edit tx, id)
+  building = Building { ..copy before, flood_mm: level.flood_mm }
+  tx.save(access.edit_buildings(office), before, building)
+  Outcome { building, drafts: drafts.refresh(edit tx, [id.value]) }
+}
+
+// This is for a building that was entered by mistake.
+fn delete_building(office: Office, edit tx: Tx, id: Id<Buildings>) {
+  building = find(edit tx, id)
+  if tx.one<Int>("select id from {access.readings()} where building_id = {id} limit 1")
+      is not none {
+    fail error.conflict("That building has readings.", code: "building_in_use")
+  }
+
+  tx.delete(access.edit_buildings(office), building)
 }

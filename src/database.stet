@@ -156,5 +156,13 @@ pub Migrations is db.Schema {
         """,
     ),
     db.step("retire_markers", "alter table marker add is_retired boolean not null default false"),
+    // A reading is deleted before the draft that rests on it is recomputed.
+    db.step(
+      "check_report_reading_at_commit",
+      """
+        alter table report alter constraint report_building_id_reading_id_fkey
+          deferrable initially deferred
+        """,
+    ),
   ]
 }

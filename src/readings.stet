@@ -8,7 +8,7 @@ import server/http { Created, SignedIn }
 import server/row
 import server/row_ids { Id }
 import server/verbs { Verbs }
-import ./access { Buildings, FieldWorker, Markers, Readings }
+import ./access { Buildings, FieldWorker, Markers, Readings, Surveyor }
 import ./buildings
 import ./drafts
 import ./heights { Millimeters }
@@ -19,6 +19,7 @@ pub fn add_routes(edit router: http.Router<Text>) {
   router.read("GET /readings", list_readings)
   router.query("GET /readings/:id", show_reading)
   router.change("POST /readings", add_reading)
+  router.change("DELETE /readings/:id", delete_reading)
 }
 
 data Reading is Json, Row {
@@ -65,4 +66,19 @@ fn add_reading(worker: FieldWorker, edit tx: Tx, new: NewReading) -> Created<Rea
     """))
   _ = drafts.refresh(edit tx, [building.id.value])
   Created(reading)
+}
+
+// This is for a reading that was entered by mistake. The one before it counts again.
+fn delete_reading(surveyor: Surveyor, edit tx: Tx, id: Id<Readings>) {
+  reading = find(edit tx, id)
+  report = tx.one<Int>("""
+    select id from {access.reports(surveyor.in_office())}
+    where reading_id = {id} and signed_at is not null limit 1
+    """)
+  if report is not none {
+    fail error.conflict("A signed report rests on that reading.", code: "reading_in_use")
+  }
+
+  tx.delete(access.readings_to_delete(surveyor), reading)
+  _ = drafts.refresh(edit tx, [reading.building_id.value])
 }

@@ -25,3 +25,27 @@ test "a floor can't be measured from another zero level than its flood level" {
     expect practice.clerk.get("/readings").int_at("items.size") == 0
   })
 }
+
+test "deleting a reading brings back the one before it, and deleting the last frees the marker" {
+  with_practice(practice => {
+    (marker, building) = (practice.add_marker(3000), practice.add_building(3200))
+    ids = [250, 2500].map(rise => practice.measure(building, marker, rise).int_at("id"))
+    expect practice.surveyor.delete("/readings/{ids[1]}").status() == 204
+    expect practice.newest_report(building).int_at("floor_mm") == 3250
+
+    expect practice.surveyor.delete("/readings/{ids[0]}").status() == 204
+    expect practice.clerk.get("/reports").int_at("items.size") == 0
+    expect practice.surveyor.delete("/markers/{marker}").status() == 204
+  })
+}
+
+test "a reading under a signed report is kept, even once that's superseded" {
+  with_practice(practice => {
+    (marker, building) = (practice.add_marker(3000), practice.add_building(3200))
+    id = practice.measure(building, marker, 250).int_at("id")
+    _ = practice.issue(building)
+    _ = practice.measure(building, marker, 260)
+    _ = practice.issue(building)
+    expect refusal(practice.surveyor.delete("/readings/{id}")) == "409 reading_in_use"
+  })
+}

@@ -98,6 +98,10 @@ pub fn Practice.retire(self, marker: Int) -> Reply {
   @surveyor.post("/markers/{marker}/retire", `{"reason":"lost to a storm"}`)
 }
 
+pub fn Practice.set_flood_level(self, building: Int, flood_mm: Int) -> Reply {
+  @clerk.put("/buildings/{building}/flood-level", json.object().put("flood_mm", flood_mm).finish())
+}
+
 // Returns how many drafts a change has prepared, recomputed and withdrawn.
 pub fn redrafted(reply: Reply) -> List<Int> {
   ["prepared", "recomputed", "withdrawn"].map(count => reply.int_at("drafts.{count}"))
