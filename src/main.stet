@@ -12,6 +12,7 @@ import ./access
 import ./accounts
 import ./buildings
 import ./corrections
+import ./crossings
 import ./database
 import ./datums
 import ./markers
@@ -26,6 +27,7 @@ fn add_routes(edit router: http.Router<Text>) {
   readings.add_routes(edit router)
   reports.add_routes(edit router)
   corrections.add_routes(edit router)
+  crossings.add_routes(edit router)
   router.health("/healthz", () => true)
 }
 

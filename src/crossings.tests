@@ -1,0 +1,51 @@
+import keys
+import server/scenarios
+import ./scenes { Practice, test_keys, with_practice }
+
+with scenarios
+with Keys, keys.KeyChecks = test_keys()
+
+fn crossed(practice: Practice, query: Str = "") -> List<Int> {
+  page = practice.clerk.get("/crossings?{query}")
+  List.filled_by(page.int_at("items.size"), i => page.int_at("items.{i}.building_id"))
+}
+
+test "a correction lists just the buildings that it takes across the flood level" {
+  with_practice(practice => {
+    marker = practice.add_marker(3000)
+
+    // The flood level is 3200, so 50 mm less takes the second and third floors below it.
+    buildings = [199, 200, 249, 250].map(rise => practice.survey(marker, rise))
+    for building in buildings { _ = practice.issue(building) }
+    _never_signed = practice.survey(marker, 200)
+    expect crossed(practice).is_empty()
+
+    _ = practice.correct(marker, 2950)
+    expect crossed(practice) == [buildings[1], buildings[2]]
+    first = practice.clerk.get("/crossings?limit=1")
+    expect (first.int_at("items.0.old_floor_mm"), first.int_at("items.0.floor_mm")) == (3200, 3150)
+    expect crossed(practice, "after={first.text_at("next")}") == [buildings[2]]
+
+    _ = practice.issue(buildings[1])
+    expect crossed(practice, "is_signed=true") == [buildings[1]]
+    expect crossed(practice, "is_signed=false") == [buildings[2]]
+
+    // The crossing that wasn't signed is withdrawn, and the signed one is crossed back.
+    _ = practice.correct(marker, 3000)
+    expect crossed(practice, "side=at_or_above") == [buildings[1]]
+    expect crossed(practice, "side=below").is_empty()
+  })
+}
+
+test "a building stays listed after a later replacement on the same side" {
+  with_practice(practice => {
+    marker = practice.add_marker(3000)
+    building = practice.survey(marker, 200)
+    for height in [2990, 2980] {
+      _ = practice.issue(building)
+      _ = practice.correct(marker, height)
+    }
+
+    expect crossed(practice, "side=below") == [building]
+  })
+}
