@@ -164,5 +164,27 @@ pub Migrations is db.Schema {
           deferrable initially deferred
         """,
     ),
+    // This refuses a change that leaves out its call of drafts.refresh.
+    db_rules.always(
+      "newest_report_is_up_to_date",
+      "building",
+      """
+        not exists (select 1 from reading where reading.building_id = building.id)
+        or exists (
+          select 1 from report
+          join reading on reading.id = report.reading_id
+          join marker on marker.id = reading.marker_id
+          where report.building_id = building.id and reading.building_id = building.id
+            and report.marker_mm = marker.height_mm
+            and report.rise_mm = reading.rise_mm
+            and report.flood_mm = building.flood_mm
+            and not exists (
+              select 1 from report later
+              where later.building_id = building.id and later.replaces = report.id)
+            and not exists (
+              select 1 from reading newer
+              where newer.building_id = building.id and newer.id > reading.id))
+        """,
+    ),
   ]
 }

@@ -89,3 +89,21 @@ test "the database won't delete a marker that a reading depends on" {
     expect attempt("delete from marker where id = {survivor}").contains("merged_within_datum")
   })
 }
+
+test "the database refuses a change that leaves a report out of date" {
+  with_practice(practice => {
+    marker = practice.add_marker(3000)
+    _ = practice.issue(practice.survey(marker, 250))
+    rule = "newest_report_is_up_to_date"
+    expect attempt("update marker set height_mm = 3001").contains(rule)
+    expect attempt("update building set flood_mm = 3201").contains(rule)
+    expect attempt("""
+      insert into reading (building_id, marker_id, datum_id, rise_mm, entered_by)
+      values (1, 1, 1, 250, 1)
+      """)
+      .contains(rule)
+
+    _ = practice.correct(marker, 2900)
+    expect attempt("delete from report where signed_at is null").contains(rule)
+  })
+}
