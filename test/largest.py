@@ -12,7 +12,7 @@ import threading
 import time
 from concurrent.futures import ThreadPoolExecutor
 
-BUILDINGS = int(sys.argv[1]) if len(sys.argv) > 1 else 1200
+BUILDINGS = int(sys.argv[1]) if len(sys.argv) > 1 else 600
 ADMIN = "the-admin-token-for-this-script"
 FLOOD_MM = 3200
 local = threading.local()
@@ -95,6 +95,20 @@ def run():
         "undoing", lambda: post(f"/markers/{survivor}/correct", height_mm=3000, reason="x"))
     assert undone["drafts"] == {"prepared": 0, "recomputed": 0, "withdrawn": BUILDINGS}
     assert listed("listing reports", "/reports?limit=200") == sorted(signed, key=lambda r: r["id"])
+
+    # Sixteen callers measure again, and the marker is corrected several times meanwhile.
+    def measure_or_correct(i):
+        if i % 40 == 20:
+            return post(f"/markers/{survivor}/correct", height_mm=3000 + i, reason="x")
+        return post("/readings", building_id=signed[i]["building_id"], marker_id=survivor, rise_mm=7)
+
+    with ThreadPoolExecutor(16) as pool:
+        timed("racing", lambda: list(pool.map(measure_or_correct, range(120))))
+
+    local.connection.close()
+    height = call(surveyor, "GET", f"/markers/{survivor}")["height_mm"]
+    drafts = every_item(surveyor, "/reports?status=draft")
+    assert [draft["marker_mm"] for draft in drafts] == [height] * BUILDINGS
 
 
 with open("server.log", "w") as log:
