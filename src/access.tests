@@ -1,0 +1,85 @@
+import keys
+import server/access_test { Customer }
+import server/request_search
+import server/scenarios { anonymous }
+import ./scenes { Practice, admin, hire, test_keys, with_practice, with_server }
+
+with scenarios
+with Keys, keys.KeyChecks = test_keys()
+
+const everyone: Str = "admin surveyor crew clerk"
+
+// Each route, and who may call it.
+const routes: List<(Text, Text)> = [
+  ("GET /accounts", "admin"),
+  ("POST /accounts", "admin"),
+  ("POST /accounts/9/token", "admin"),
+  ("DELETE /accounts/9/token", "admin"),
+  ("GET /datums", everyone),
+  ("POST /datums", "surveyor"),
+  ("GET /markers", everyone),
+  ("GET /markers/9", everyone),
+  ("GET /markers/9/history", everyone),
+  ("POST /markers", "surveyor"),
+  ("POST /markers/9/correct", "surveyor"),
+  ("POST /markers/9/merge", "surveyor"),
+  ("POST /markers/9/retire", "surveyor"),
+  ("DELETE /markers/9", "surveyor"),
+  ("GET /buildings", everyone),
+  ("GET /buildings/9", everyone),
+  ("POST /buildings", "surveyor clerk"),
+  ("PUT /buildings/9/flood-level", "surveyor clerk"),
+  ("DELETE /buildings/9", "surveyor clerk"),
+  ("GET /readings", everyone),
+  ("GET /readings/9", everyone),
+  ("POST /readings", "surveyor crew"),
+  ("DELETE /readings/9", "surveyor"),
+  ("GET /reports", "surveyor clerk"),
+  ("GET /reports/9", "surveyor clerk"),
+  ("POST /reports/9/sign", "surveyor"),
+  ("GET /crossings", "surveyor clerk"),
+]
+
+test "each route admits just its roles" {
+  with_practice(practice => {
+    clients = [admin(), practice.surveyor, practice.crew, practice.clerk]
+    for (route, allowed) in routes {
+      [method, path] = route.words().list() else panic("a route is a method and a path")
+      expect anonymous().call(method, path, "").status() == 401
+      for i, role in everyone.words().list() {
+        // The body is empty and no row has that id, so an admitted caller changes nothing.
+        status = clients[i].call(method, path, "").status()
+        expect if allowed.contains(role) { status is 200 | 400 | 404 } else { status == 403 }
+      }
+    }
+  })
+}
+
+// Leaves a signed report, its replacement, a merged entry, and spare rows that can be deleted.
+fn set_up(name: Str) -> Customer {
+  surveyor = hire(name, "surveyor")
+  datum = surveyor.post("/datums", "\{\"name\":\"{name}\"}").int_at("id")
+  practice = Practice { surveyor, crew: hire(name, "crew"), clerk: hire(name, "clerk"), datum }
+  markers = [3000, 2900, 10, 20].map(height => practice.add_marker(height))
+  building = practice.survey(markers[0], 250)
+  _ = practice.issue(building)
+  _ = practice.merge(markers[0], into: markers[1])
+  _ = practice.correct(markers[1], 2800)
+  _ = practice.survey(markers[1], 0)
+  _ = practice.add_building(0)
+  _ = practice.retire(markers[2])
+  Customer { people: [practice.surveyor, practice.crew, practice.clerk] }
+}
+
+test "no sequence of requests breaks a rule of the database, panics or gets a 500" (
+  seed: request_search.Seed,
+) {
+  set_time_limit(10m)
+  request_search.run(
+    with_server,
+    seed,
+    set_up,
+    except: ["POST /accounts", "POST /accounts/:id/token", "DELETE /accounts/:id/token"],
+    requests: 150,
+  )
+}
