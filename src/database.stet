@@ -186,5 +186,10 @@ pub Migrations is db.Schema {
               where newer.building_id = building.id and newer.id > reading.id))
         """,
     ),
+    // A report shows these without keeping a copy.
+    db_rules.on_update("address_is_final", "building", "new.address = old.address"),
+    db_rules.on_update("datum_name_is_final", "datum", "new.name = old.name"),
+    db_rules.on_update("account_name_is_final", "account", "new.name = old.name"),
+    db_rules.on_update("reading_is_final", "reading", "false"),
   ]
 }

@@ -107,3 +107,13 @@ test "the database refuses a change that leaves a report out of date" {
     expect attempt("delete from report where signed_at is null").contains(rule)
   })
 }
+
+test "the database won't change what a signed report refers to" {
+  with_practice(practice => {
+    _ = practice.issue(practice.survey(practice.add_marker(3000), 250))
+    expect attempt("update building set address = 'x'").contains("address_is_final")
+    expect attempt("update datum set name = 'x'").contains("datum_name_is_final")
+    expect attempt("update account set name = 'x'").contains("account_name_is_final")
+    expect attempt("update reading set entered_by = 1").contains("reading_is_final")
+  })
+}
