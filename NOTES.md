@@ -23,3 +23,23 @@ Each has the answer that the program gives today.
 5. Heights are exact in whole millimeters: a floor is its marker's height plus the reading.
 6. Heights from different zero levels are never mixed, by a merge or in a report.
 7. A marker can't be deleted while any reading depends on it.
+
+## Other rules
+- A height or a reading is within 10 km of zero, and one with a fraction of a millimeter is refused.
+- Names have up to 200 characters, and addresses and reasons 500. None can be edited.
+- Datums' names are unique, ignoring case. Markers' names and buildings' addresses needn't be.
+- The newest reading is the one that was entered last. It replaces a signed report even if it gives
+  the same floor.
+- A building has at most one draft. A draft replacement is withdrawn if its signed report becomes
+  true again, and one that's prepared after that has a new id.
+- In a merge, the survivor keeps its height and whether it's retired, and the duplicate takes both.
+  The duplicate's old height stays in its history.
+- A merged entry can be read, but not measured from, corrected, merged, retired or deleted.
+- Merging and retiring can't be undone. A marker that was retired by mistake can be merged into a
+  new entry.
+- Deleting a marker deletes its history and the entries that were merged into it. Their readings
+  prevent that, as its own do.
+- A reading can be deleted unless a signed report rests on it, and a building unless it has readings.
+- `?marker_id` finds a reading by the entry that the crew named, and a report by the one that it names.
+- A building is in the list of crossings once, with its latest crossing.
+- The admin manages accounts and can read markers, buildings and readings, but can't sign or see reports.

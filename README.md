@@ -1,3 +1,96 @@
 # Survey Benchmark Corrections
 
 A surveyor's register of benchmarks and building elevation reports, as an HTTP service on Postgres.
+Crews enter how far each floor is above a marker, and the surveyor signs a report that compares the
+floor with the town's flood level. When a marker is corrected or merged, drafts are recomputed and
+signed reports get replacements, in the same transaction. Clerks list the reports to reissue, and
+the buildings that crossed the flood level. NOTES.md has the rules and the open questions.
+
+## Running it
+It needs Postgres 14 or later. `stet build` writes the program to tmp/main.
+
+    export ADMIN_TOKEN=$(openssl rand -hex 16)
+    kit/bin/with-database tmp/main &
+
+That serves http://127.0.0.1:8080 on a development database. For your own, set DATABASE_URL and run
+the program by itself. HOST and PORT say where it listens, and HOSTS lists the names it answers to.
+
+This signs a report on a floor that's 50 mm above the flood level, and then finds that its marker
+is 80 mm lower than was thought:
+
+    api() { curl -s "127.0.0.1:8080$1" -H "Authorization: Bearer $TOKEN" ${2:+--json} ${2:+"$2"}; echo; }
+    TOKEN=$ADMIN_TOKEN
+    TOKEN=$(api /accounts '{"name": "Sue", "role": "surveyor"}' | sed 's/.*"token":"\([^"]*\)".*/\1/')
+
+    api /datums '{"name": "NAVD88"}'
+    api /markers '{"name": "BM 7", "datum_id": 1, "height_mm": 3000}'
+    api /buildings '{"address": "1 Shore Road", "datum_id": 1, "flood_mm": 3200}'
+    api /readings '{"building_id": 1, "marker_id": 1, "rise_mm": 250}'
+    api '/reports?status=draft'
+    api /reports/1/sign '{"revision": 1}'
+    api /markers/1/correct '{"height_mm": 2920, "reason": "Leveled again"}'
+    api '/reports?status=must_reissue'
+    api /crossings
+
+## Routes
+Every caller sends a bearer token. The admin's is ADMIN_TOKEN, and the admin gives each `surveyor`,
+`crew` member and `clerk` their own. A *datum* is a zero level, such as NAVD88.
+
+| Route | Who | Body, or filters |
+|-|-|-|
+| `POST /accounts` | admin | `name`, `role`. The reply has the token |
+| `GET /accounts` | admin | |
+| `POST`, `DELETE /accounts/:id/token` | admin | Replaces or revokes the token |
+| `POST /datums` | surveyor | `name` |
+| `GET /datums` | all | |
+| `POST /markers` | surveyor | `name`, `datum_id`, `height_mm` |
+| `GET /markers` | all | `?datum_id` |
+| `GET /markers/:id`, `/markers/:id/history` | all | |
+| `POST /markers/:id/correct` | surveyor | `height_mm`, `reason` |
+| `POST /markers/:id/merge` | surveyor | `into` (the entry that survives), `reason` |
+| `POST /markers/:id/retire` | surveyor | `reason` |
+| `DELETE /markers/:id` | surveyor | |
+| `POST /buildings` | surveyor, clerk | `address`, `datum_id`, `flood_mm` |
+| `GET /buildings`, `/buildings/:id` | all | |
+| `PUT /buildings/:id/flood-level` | surveyor, clerk | `flood_mm` |
+| `DELETE /buildings/:id` | surveyor, clerk | |
+| `POST /readings` | surveyor, crew | `building_id`, `marker_id`, `rise_mm` (negative below the marker) |
+| `GET /readings` | all | `?building_id`, `?marker_id` |
+| `GET /readings/:id` | all | |
+| `DELETE /readings/:id` | surveyor | |
+| `GET /reports` | surveyor, clerk | `?building_id`, `?marker_id`, `?status` |
+| `GET /reports/:id` | surveyor, clerk | |
+| `POST /reports/:id/sign` | surveyor | `revision`, from the draft that was read |
+| `GET /crossings` | surveyor, clerk | `?side` (`below` or `at_or_above`), `?is_signed` |
+
+- A reading makes or recomputes its building's draft. A correction, a merge and a new flood level
+  reply with how many drafts they `prepared`, `recomputed` and `withdrawn`.
+- A report's `status` is `draft`, and once it's signed, `current`, `must_reissue` (its replacement
+  is a draft) or `superseded` (its replacement is signed). Only `status` and `replacement_id`, which
+  come from the replacement, differ when a signed report is read again.
+- A list is `{"items": […], "next": …}`, with up to 200 items. Pass `next` as `?after` for more.
+- A refusal is `{"error": …, "code": …}`, such as a 409 with `different_datums` or `draft_changed`.
+- To retry a write safely, send it with an `idempotency-key` header.
+- `GET /healthz` needs no token.
+
+A correction has to finish within a request's 30 seconds, or it's rolled back. One that replaced
+20,000 signed reports took about 10 seconds on four cores, with nobody else writing.
+
+## How it's checked
+**Proved,** for all inputs (src/heights.stet and src/reissue.stet):
+- A floor's height is exactly the marker's plus the reading, and it's `below` exactly when it's
+  lower than the flood level.
+- Given a building's facts, its newest signed report and its draft, the step that's chosen leaves a
+  draft of those facts, unless the signed report already has them or there's no reading. Loading
+  those from the database and saving the step are only tested.
+
+**Checked by the database** at each write, whoever makes it (src/database.stet):
+- A signed report isn't changed or deleted, and has at most one replacement.
+- A building's newest report has its newest reading, its marker's height and its flood level, and
+  its arithmetic is right.
+- Merged entries share a datum, and so do a reading's marker and building.
+- A marker that a reading depends on isn't deleted.
+
+**Only tested:** who may call each route, that a draft which has changed isn't signed, retiring, the
+lists of reissues and crossings, and what races, crashes and retries do. The server is also compared
+with a plain model of the register, on generated actions.
