@@ -52,12 +52,19 @@ test "a correction leaves a building alone that has since been measured from ano
 }
 
 test "a correction that races a signature and a reading misses neither building" {
+  set_time_limit(5m)
+
+  // A signature is the shortest request, so it always wins unless it starts late.
+  delay = each(0ms, 20ms, 200ms)
   with_practice(practice => {
     marker = practice.add_marker(3000)
     (drafted, new) = (practice.survey(marker, 250), practice.add_building(3200))
     seen = practice.newest_report(drafted)
     replies = simulate(only: [], () => tasks.map_index(3, i => match i {
-      0 => practice.sign(seen)
+      0 => {
+        scenarios.wait(delay)
+        practice.sign(seen)
+      }
       1 => practice.correct(marker, 2900)
       else => practice.measure(new, marker, 250)
     }))
