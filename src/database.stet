@@ -191,5 +191,39 @@ pub Migrations is db.Schema {
     db_rules.on_update("datum_name_is_final", "datum", "new.name = old.name"),
     db_rules.on_update("account_name_is_final", "account", "new.name = old.name"),
     db_rules.on_update("reading_is_final", "reading", "false"),
+    // The surveyor signs a draft by its id and revision, so that pair has one set of figures.
+    db_rules.on_update(
+      "new_figures_get_a_new_revision",
+      "report",
+      """
+        new.revision > old.revision
+        or (new.revision, new.reading_id, new.marker_id, new.marker_mm, new.rise_mm, new.flood_mm)
+          = (old.revision, old.reading_id, old.marker_id, old.marker_mm, old.rise_mm, old.flood_mm)
+        """,
+    ),
+    db_rules.on_update(
+      "report_keeps_its_place",
+      "report",
+      """
+        new.id = old.id and new.building_id = old.building_id
+        and new.replaces is not distinct from old.replaces
+        """,
+    ),
+    // A signature goes on a draft that's already there, and leaves its figures as they were.
+    db_rules.on_insert("report_begins_as_a_draft", "report", "new.signed_at is null"),
+    db_rules.on_update(
+      "signing_keeps_the_revision",
+      "report",
+      "new.signed_at is null or new.revision = old.revision",
+    ),
+    db_rules.on_update(
+      "signer_is_a_surveyor",
+      "report",
+      """
+        new.signed_by is null
+        or exists (select 1 from account where account.id = new.signed_by and account.role = 'surveyor')
+        """,
+    ),
+    db_rules.on_update("account_role_is_final", "account", "new.role = old.role"),
   ]
 }

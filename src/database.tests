@@ -18,12 +18,17 @@ fn attempt(statement: sql.Statement) -> Text {
   "saved"
 }
 
-fn copy_first_report(replaces: Int?) -> Text {
+// The accounts that a practice opens with.
+const surveyor_id = 1
+const crew_id = 2
+const clerk_id = 3
+
+fn copy_first_report(replaces: Int?, is_signed: Bool = true) -> Text {
   attempt("""
     insert into report (building_id, reading_id, marker_id, marker_mm, rise_mm, floor_mm, flood_mm,
       side, signed_by, signed_at, replaces)
     select building_id, reading_id, marker_id, marker_mm, rise_mm, floor_mm, flood_mm,
-      side, 1, now(), {replaces}
+      side, case when {is_signed} then 1 end, case when {is_signed} then now() end, {replaces}
     from report where id = 1
     """)
 }
@@ -44,8 +49,73 @@ test "the database keeps a building's reports in one chain" {
     expect copy_first_report(replaces: 1).contains("only_signed_reports_are_replaced")
     _ = practice.issue(building)
     expect copy_first_report(replaces: none).contains("one_first_report")
-    expect copy_first_report(replaces: 1) == "saved"
+    expect copy_first_report(replaces: 1, is_signed: false) == "saved"
     expect copy_first_report(replaces: 1).contains("replaced_once")
+
+    rule = "report_keeps_its_place"
+    expect attempt("update report set replaces = id where signed_at is null").contains(rule)
+    expect attempt("update report set id = 99 where signed_at is null").contains(rule)
+  })
+}
+
+test "the database won't change a draft's figures without a new revision" {
+  with_practice(practice => {
+    _ = practice.survey(practice.add_marker(3000), 250)
+    rule = "new_figures_get_a_new_revision"
+
+    // Each of these keeps the draft up to date, so only its revision is wrong.
+    expect attempt("""
+      with corrected as (update marker set height_mm = 3001)
+      update report set marker_mm = 3001, floor_mm = 3251
+      """)
+      .contains(rule)
+    expect attempt("""
+      with raised as (update building set flood_mm = 3201) update report set flood_mm = 3201
+      """)
+      .contains(rule)
+    expect attempt("""
+      with again as (
+        insert into reading (building_id, marker_id, datum_id, rise_mm, entered_by)
+        values (1, 1, 1, 250, 1) returning id)
+      update report set reading_id = (select id from again)
+      """)
+      .contains(rule)
+
+    expect attempt("""
+      with raised as (update building set flood_mm = 3201)
+      update report set flood_mm = 3201, revision = 2
+      """)
+      == "saved"
+    expect attempt("update report set revision = 1").contains(rule)
+  })
+}
+
+fn sign_drafts_as(account_id: Int) -> Text {
+  attempt("update report set signed_by = {account_id}, signed_at = now() where signed_at is null")
+}
+
+test "the database takes a signature only from a surveyor" {
+  with_practice(practice => {
+    _ = practice.survey(practice.add_marker(3000), 250)
+    for id in [crew_id, clerk_id] { expect sign_drafts_as(id).contains("signer_is_a_surveyor") }
+    expect attempt("update account set role = 'surveyor' where id = {crew_id}")
+      .contains("account_role_is_final")
+    expect attempt("update report set signed_at = now()").contains("signature_is_whole")
+    expect sign_drafts_as(surveyor_id) == "saved"
+  })
+}
+
+test "the database takes a signature only on a draft as it stands" {
+  with_practice(practice => {
+    _ = practice.survey(practice.add_marker(3000), 250)
+    expect attempt("""
+      with raised as (update building set flood_mm = 3201)
+      update report set flood_mm = 3201, revision = 2, signed_by = {surveyor_id}, signed_at = now()
+      """)
+      .contains("signing_keeps_the_revision")
+
+    expect sign_drafts_as(surveyor_id) == "saved"
+    expect copy_first_report(replaces: 1).contains("report_begins_as_a_draft")
   })
 }
 
