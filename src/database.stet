@@ -225,5 +225,30 @@ pub Migrations is db.Schema {
         """,
     ),
     db_rules.on_update("account_role_is_final", "account", "new.role = old.role"),
+    // A draft names the surviving entry of its reading's marker. A signed report goes on naming
+    // that entry after a merge. Either way it has the reading's datum, as merged entries share one.
+    db_rules.always(
+      "report_names_its_marker",
+      "report",
+      """
+        exists (
+          select 1 from reading
+          join marker measured on measured.id = reading.marker_id
+          join marker named on named.id = report.marker_id
+          where reading.id = report.reading_id
+            and named.survivor_id = measured.survivor_id
+            and (report.signed_at is not null or named.merged_into is null))
+        """,
+    ),
+    // A report's key to its reading is only checked at the commit, so without this, a reading could
+    // be deleted and another put in its place.
+    db_rules.on_delete(
+      "signed_report_keeps_its_reading",
+      "reading",
+      """
+        not exists (
+          select 1 from report where report.reading_id = old.id and report.signed_at is not null)
+        """,
+    ),
   ]
 }

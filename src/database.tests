@@ -187,3 +187,53 @@ test "the database won't change what a signed report refers to" {
     expect attempt("update reading set entered_by = 1").contains("reading_is_final")
   })
 }
+
+fn name_in_draft(marker: Int) -> Text {
+  attempt("update report set marker_id = {marker}, revision = revision + 1 where signed_at is null")
+}
+
+test "the database won't let a draft name any marker but its reading's survivor" {
+  with_practice(practice => {
+    // The heights are equal, so that nothing but the marker is wrong.
+    (measured, survivor) = (practice.add_marker(3000), practice.add_marker(3000))
+    unrelated = practice.add_marker(3000)
+    foreign = practice.on_other_datum().add_marker(3000)
+    _ = practice.survey(measured, 250)
+    rule = "report_names_its_marker"
+    for marker in [unrelated, foreign] { expect name_in_draft(marker).contains(rule) }
+    expect attempt("update marker set merged_into = {survivor} where id = {measured}")
+      .contains(rule)
+
+    expect practice.merge(measured, into: survivor).status() == 200
+    expect name_in_draft(measured).contains(rule)
+    expect name_in_draft(survivor) == "saved"
+    expect attempt("update report set marker_id = {measured}")
+      .contains("new_figures_get_a_new_revision")
+  })
+}
+
+test "the database won't part a signed report's marker from its reading's" {
+  with_practice(practice => {
+    (measured, survivor) = (practice.add_marker(3000), practice.add_marker(3000))
+    building = practice.survey(measured, 250)
+    _ = practice.merge(measured, into: survivor)
+    _ = practice.issue(building)
+    expect attempt("update marker set merged_into = null").contains("report_names_its_marker")
+  })
+}
+
+test "the database won't swap the reading under a superseded report" {
+  with_practice(practice => {
+    marker = practice.add_marker(3000)
+    building = practice.survey(marker, 250)
+    _ = practice.issue(building)
+    _ = practice.measure(building, marker, 260)
+    _ = practice.issue(building)
+    expect attempt("""
+      with gone as (delete from reading where id = 1 returning *)
+      insert into reading (id, building_id, marker_id, datum_id, rise_mm, entered_by)
+      select id, building_id, marker_id, datum_id, 999, entered_by from gone
+      """)
+      .contains("signed_report_keeps_its_reading")
+  })
+}
