@@ -250,5 +250,18 @@ pub Migrations is db.Schema {
           select 1 from report where report.reading_id = old.id and report.signed_at is not null)
         """,
     ),
+    // A marker's history says why its reports were reissued. It's deleted only with the marker, and
+    // so is a merged entry, which would take its part of the history with it.
+    db_rules.on_update("history_is_final", "marker_change", "false"),
+    db_rules.on_delete(
+      "history_is_kept",
+      "marker_change",
+      "not exists (select 1 from marker where marker.id = old.marker_id)",
+    ),
+    db_rules.on_delete(
+      "merged_entry_is_kept",
+      "marker",
+      "not exists (select 1 from marker survivor where survivor.id = old.merged_into)",
+    ),
   ]
 }

@@ -40,6 +40,7 @@ test "the database won't change or delete a signed report" {
     expect attempt("update report set signed_at = null, signed_by = null")
       .contains("signed_report_is_final")
     expect attempt("delete from report").contains("signed_report_is_kept")
+    expect attempt("truncate report, reading") != "saved"
   })
 }
 
@@ -235,5 +236,21 @@ test "the database won't swap the reading under a superseded report" {
       select id, building_id, marker_id, datum_id, 999, entered_by from gone
       """)
       .contains("signed_report_keeps_its_reading")
+  })
+}
+
+test "the database won't rewrite a marker's history, or delete it before the marker" {
+  with_practice(practice => {
+    (duplicate, survivor) = (practice.add_marker(3000), practice.add_marker(3000))
+    _ = practice.correct(duplicate, 2900)
+    _ = practice.merge(duplicate, into: survivor)
+    expect attempt("update marker_change set reason = 'x'").contains("history_is_final")
+    expect attempt("delete from marker_change").contains("history_is_kept")
+    expect attempt("delete from marker where id = {duplicate}").contains("merged_entry_is_kept")
+    expect attempt("truncate marker_change") != "saved"
+    expect practice.crew.get("/markers/{duplicate}/history").int_at("items.size") == 2
+
+    expect practice.surveyor.delete("/markers/{survivor}").status() == 204
+    expect test_db.rows("select id from marker_change").is_empty()
   })
 }
