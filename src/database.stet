@@ -263,5 +263,57 @@ pub Migrations is db.Schema {
       "marker",
       "not exists (select 1 from marker survivor where survivor.id = old.merged_into)",
     ),
+    // This refuses a change that leaves out its line of history. That has to be the marker's last
+    // line, so a transaction changes a marker once. A merged entry just follows its survivor.
+    db_rules.on_update(
+      "marker_change_is_recorded",
+      "marker",
+      """
+        old.merged_into is not null
+        or (new.height_mm = old.height_mm and new.is_retired = old.is_retired and new.merged_into is null)
+        or exists (
+          select 1 from marker_change line
+          where line.marker_id = new.id
+            and line.from_mm = old.height_mm and line.to_mm = new.height_mm
+            and line.merged_into is not distinct from new.merged_into
+            and (line.kind = 'merged' or new.is_retired = (old.is_retired or line.kind = 'retired'))
+            and not exists (
+              select 1 from marker_change later where later.marker_id = new.id and later.id > line.id))
+        """,
+    ),
+    // A new line goes at the end, begins where the last one ended, and leaves the marker as it is.
+    db_rules.on_insert(
+      "history_matches_its_marker",
+      "marker_change",
+      """
+        exists (
+          select 1 from marker
+          where marker.id = new.marker_id and marker.height_mm = new.to_mm
+            and marker.merged_into is not distinct from new.merged_into
+            and case new.kind
+              when 'corrected' then new.merged_into is null
+              when 'merged' then new.merged_into is not null
+              when 'retired' then marker.is_retired and new.from_mm = new.to_mm
+              else false
+            end)
+        and not exists (
+          select 1 from marker_change last
+          where last.marker_id = new.marker_id and last.id <> new.id
+            and (last.id > new.id or last.to_mm <> new.from_mm)
+            and not exists (
+              select 1 from marker_change later
+              where later.marker_id = new.marker_id and later.id > last.id and later.id <> new.id))
+        """,
+    ),
+    db_rules.on_update(
+      "merge_is_final",
+      "marker",
+      """
+        old.merged_into is null
+        or exists (
+          select 1 from marker earlier
+          where earlier.id = old.merged_into and earlier.survivor_id = new.merged_into)
+        """,
+    ),
   ]
 }

@@ -254,3 +254,56 @@ test "the database won't rewrite a marker's history, or delete it before the mar
     expect test_db.rows("select id from marker_change").is_empty()
   })
 }
+
+test "the database refuses a change to a marker that its history leaves out" {
+  with_practice(practice => {
+    (marker, other) = (practice.add_marker(3000), practice.add_marker(3000))
+    rule = "marker_change_is_recorded"
+    expect attempt("update marker set height_mm = 1 where id = {marker}").contains(rule)
+    expect attempt("update marker set is_retired = true where id = {marker}").contains(rule)
+    expect attempt("update marker set merged_into = {other} where id = {marker}").contains(rule)
+
+    // An older line that says the same won't do.
+    for height in [2900, 3000] { _ = practice.correct(marker, height) }
+    expect attempt("update marker set height_mm = 2900 where id = {marker}").contains(rule)
+
+    _ = practice.retire(marker)
+    expect attempt("update marker set is_retired = false").contains(rule)
+  })
+}
+
+fn add_history(id: Int, kind: Str, from_mm: Int, to_mm: Int, merged_into: Int? = none) -> Text {
+  attempt("""
+    insert into marker_change (id, marker_id, kind, from_mm, to_mm, merged_into, reason, made_by)
+    values ({id}, 1, {kind}, {from_mm}, {to_mm}, {merged_into}, 'x', {surveyor_id})
+    """)
+}
+
+test "the database refuses a line of history that doesn't fit the marker or the line before it" {
+  with_practice(practice => {
+    _ = practice.correct(practice.add_marker(3000), 2900)
+    other = practice.add_marker(2900)
+    rule = "history_matches_its_marker"
+    expect add_history(2, "corrected", 2900, 2800).contains(rule)
+    expect add_history(2, "corrected", 2800, 2900).contains(rule)
+    expect add_history(0, "corrected", 2900, 2900).contains(rule)
+    expect add_history(2, "merged", 2900, 2900, merged_into: other).contains(rule)
+    for kind in ["merged", "retired", "moved"] {
+      expect add_history(2, kind, 2900, 2900).contains(rule)
+    }
+
+    expect add_history(2, "corrected", 2900, 2900) == "saved"
+  })
+}
+
+test "the database won't undo a merge, or move the entry to another marker" {
+  with_practice(practice => {
+    (duplicate, survivor) = (practice.add_marker(3000), practice.add_marker(3000))
+    other = practice.add_marker(3000)
+    _ = practice.merge(duplicate, into: survivor)
+    for into in [none, some(other)] {
+      expect attempt("update marker set merged_into = {into} where id = {duplicate}")
+        .contains("merge_is_final")
+    }
+  })
+}
