@@ -73,8 +73,11 @@ pub fn Practice.newest_report(self, building: Int) -> Reply {
 
 // Signs a report as it was when it was read.
 pub fn Practice.sign(self, report: Reply) -> Reply {
-  body = json.object().put("revision", report.int_at("revision")).finish()
-  @surveyor.post("/reports/{report.int_at("id")}/sign", body)
+  @sign_revision(report.int_at("id"), report.int_at("revision"))
+}
+
+pub fn Practice.sign_revision(self, report: Int, revision: Int) -> Reply {
+  @surveyor.post("/reports/{report}/sign", json.object().put("revision", revision).finish())
 }
 
 // Signs the building's draft, and returns its id.

@@ -1,0 +1,262 @@
+// A plain model of the register, written from SPEC.md and NOTES.md. It shares no code with the
+// server, and works out every building's draft again after each action. Its rows are numbered from
+// 0, and the server's ids from 1.
+import json { Json }
+
+// There are few of each, so that actions often meet. The last entry has another zero level.
+pub type Entry = Int where 0 <= it <= 3
+pub type House = Int where 0 <= it <= 1
+pub type Height = Int where -1 <= it <= 1
+const foreign_entry = 3
+
+// The surveyor signs the report that they last looked at, however long ago that was.
+pub type Action =
+  | measure(House, Entry, Height)
+  | look(House)
+  | sign(House)
+  | look_and_sign(House)
+  | correct(Entry, Height)
+  | merge(Entry, Entry)
+  | retire(Entry)
+  | delete_marker(Entry)
+  | set_flood_level(House, Height)
+
+data Marker { height: Int, into: Int? = none, is_retired: Bool = false, is_deleted: Bool = false }
+data Reading { house: Int, entry: Int, rise: Int }
+data Figures { reading: Int, entry: Int, height: Int, rise: Int, flood: Int }
+pub data Report { id: Int, revision: Int, figures: Figures }
+
+data Building {
+  flood: Int = 0,
+  signed: List<Report> = [],
+  draft: Report? = none,
+  seen: Report? = none,
+}
+
+pub type Model {
+  markers: List<Marker>,
+  buildings: List<Building>,
+  readings: List<Reading> = [],
+  report_ids: Set<Int> = Set(),
+}
+
+pub const first_heights: List<Int> = [-1, 0, 1, 0]
+pub const house_count = 2
+
+pub fn Model.new() -> Model {
+  Model {
+    markers: first_heights.map(height => Marker { height }),
+    buildings: List.filled(house_count, Building {}),
+  }
+}
+
+fn Model.survivor(self, entry: Int) -> Int { @survivor(@markers[entry].into else return entry) }
+
+// ## What's refused
+
+// Returns the status and code that the action is refused with, if it is.
+pub fn Model.refusal(self, action: Action) -> Str? {
+  match action {
+    :measure(_, entry, _) => @unless_listed(entry)
+      else refuse_if(@markers[entry].is_retired, "409 marker_retired")
+      else refuse_if(entry == foreign_entry, "409 different_datums")
+    :sign(house) | :look_and_sign(house) => @unless_signable(house)
+    :correct(entry, _) => @unless_listed(entry)
+    :merge(a, b) => @unless_listed(a)
+      else @unless_listed(b)
+      else refuse_if(a == b, "409 same_marker")
+      else refuse_if([a, b].has(foreign_entry), "409 different_datums")
+    :retire(entry) =>
+      @unless_listed(entry) else refuse_if(@markers[entry].is_retired, "409 marker_retired")
+    :delete_marker(entry) => @unless_listed(entry) else refuse_if(
+      @readings.any(reading => @survivor(reading.entry) == entry),
+      "409 marker_in_use",
+    )
+    :look(_) | :set_flood_level(_, _) => none
+  }
+}
+
+fn refuse_if(is_refused: Bool, refusal: Str) -> Str? {
+  if is_refused { refusal } else { none }
+}
+
+fn Model.unless_listed(self, entry: Int) -> Str? {
+  refuse_if(@markers[@survivor(entry)].is_deleted, "404 no_such_marker")
+    else refuse_if(@markers[entry].into is not none, "409 marker_merged")
+}
+
+fn Model.unless_signable(self, house: Int) -> Str? {
+  building = @buildings[house]
+  seen = building.seen else return "404 no_such_report"
+  if building.signed.any(report => report.id == seen.id) { return "409 already_signed" }
+  refuse_if(building.draft?.id != some(seen.id), "404 no_such_report")
+    else refuse_if(building.draft != some(seen), "409 draft_changed")
+}
+
+// ## What an action does
+
+pub fn Model.look(edit self, house: Int) {
+  edit building = @buildings[house]
+  building.seen = building.draft else building.signed.last()
+}
+
+pub fn Model.seen(self, house: Int) -> Report? { @buildings[house].seen }
+
+pub fn Model.apply(edit self, action: Action) {
+  match action {
+    :measure(house, entry, rise) => @readings.push(Reading { house, entry, rise })
+    :look(_) => {}
+    :sign(house) | :look_and_sign(house) => {
+      // What's signed is what the surveyor saw.
+      edit building = @buildings[house]
+      building.signed.push(building.seen else panic("signing nothing is refused"))
+      building.draft = none
+    }
+    :correct(entry, height) => @markers[entry].height = height
+    :merge(a, b) => @markers[a].into = b
+    :retire(entry) => @markers[entry].is_retired = true
+    :delete_marker(entry) => @markers[entry].is_deleted = true
+    :set_flood_level(house, flood) => @buildings[house].flood = flood
+  }
+}
+
+// Returns the figures of the building's newest reading, unless a signed report already has them.
+fn Model.unreported(self, house: Int) -> Figures? {
+  reading = try @readings.find_last_where(reading => reading.house == house)
+  entry = @survivor(@readings[reading].entry)
+  building = @buildings[house]
+  figures = Figures {
+    reading,
+    entry,
+    height: @markers[entry].height,
+    rise: @readings[reading].rise,
+    flood: building.flood,
+  }
+
+  signed = building.signed.last() else return figures
+  if (Figures { ..signed.figures, entry }) == figures { none } else { figures }
+}
+
+// Returns how many drafts are prepared, recomputed and withdrawn. The server chooses a new draft's
+// id, which can be any that no report has had.
+pub fn Model.redraft(edit self, id_of_draft: fn(Int) -> Int) -> List<Int> {
+  var prepared = 0, recomputed = 0, withdrawn = 0
+  for house in 0..house_count {
+    wanted = @unreported(house)
+    edit building = @buildings[house]
+    match (building.draft, wanted) {
+      (none, none) => {}
+      (none, some(figures)) => {
+        id = id_of_draft(house)
+        expect not @report_ids.has(id)
+        @report_ids.add(id)
+        building.draft = Report { id, revision: 1, figures }
+        prepared += 1
+      }
+      (some(draft), some(figures)) => if draft.figures != figures {
+        building.draft = Report { id: draft.id, revision: draft.revision + 1, figures }
+        recomputed += 1
+      }
+      (some(_), none) => {
+        building.draft = none
+        withdrawn += 1
+      }
+    }
+  }
+
+  [prepared, recomputed, withdrawn]
+}
+
+// ## What the server should list
+
+pub data ListedReport is Json {
+  id: Int,
+  revision: Int,
+  building_id: Int,
+  reading_id: Int,
+  marker_id: Int,
+  marker_mm: Int,
+  rise_mm: Int,
+  floor_mm: Int,
+  flood_mm: Int,
+  side: Text,
+  replaces: Int?,
+  surveyor: Text?,
+  status: Text,
+  replacement_id: Int?,
+}
+
+fn Model.reports_on(self, house: Int) -> List<ListedReport> {
+  signed = @buildings[house].signed
+  var chain = copy signed
+  if @buildings[house].draft is some(draft) { chain.push(draft) }
+  List.filled_by(chain.size, i => {
+    figures = chain[i].figures
+    floor_mm = figures.height + figures.rise
+    ListedReport {
+      id: chain[i].id,
+      revision: chain[i].revision,
+      building_id: house + 1,
+      reading_id: figures.reading + 1,
+      marker_id: figures.entry + 1,
+      marker_mm: figures.height,
+      rise_mm: figures.rise,
+      floor_mm,
+      flood_mm: figures.flood,
+      side: if floor_mm < figures.flood { "below" } else { "at_or_above" },
+      replaces: chain.get(i - 1)?.id,
+      surveyor: if i < signed.size { "sue" } else { none },
+      status: if i == signed.size {
+        "draft"
+      } else if i + 1 < signed.size {
+        "superseded"
+      } else if i + 1 < chain.size {
+        "must_reissue"
+      } else {
+        "current"
+      },
+      replacement_id: chain.get(i + 1)?.id,
+    }
+  })
+}
+
+pub fn Model.reports(self) -> List<ListedReport> {
+  var reports = List<ListedReport>()
+  for house in 0..house_count { reports.append(@reports_on(house)) }
+  reports.sorted_by(report => report.id)
+}
+
+pub data ListedCrossing is Json {
+  building_id: Int,
+  side: Text,
+  is_signed: Bool,
+  report_id: Int,
+  floor_mm: Int,
+  flood_mm: Int,
+  old_report_id: Int,
+  old_floor_mm: Int,
+  old_flood_mm: Int,
+}
+
+// The latest crossing follows the last report that's on the other side from the newest.
+fn Model.crossing(self, house: Int) -> ListedCrossing? {
+  reports = @reports_on(house)
+  newest = try reports.last()
+  at = try reports.find_last_where(report => report.side != newest.side)
+  (before, after) = (reports[at], reports[at + 1])
+  ListedCrossing {
+    building_id: house + 1,
+    side: newest.side,
+    is_signed: after.status != "draft",
+    report_id: after.id,
+    floor_mm: after.floor_mm,
+    flood_mm: after.flood_mm,
+    old_report_id: before.id,
+    old_floor_mm: before.floor_mm,
+    old_flood_mm: before.flood_mm,
+  }
+}
+
+pub fn Model.crossings(self) -> List<ListedCrossing> {
+  List.filled_by(house_count, house => house).filter_map(house => @crossing(house))
+}
