@@ -1,8 +1,9 @@
 // Compares the whole server with the model in model.tests, after each of a list of actions.
 import json
 import keys
+import random
 import server/scenarios { Reply }
-import ./model { Action, ListedCrossing, ListedReport, Model }
+import ./model { Action, Model }
 import ./scenes { Practice, redrafted, refusal, test_keys, with_practice }
 
 with scenarios
@@ -22,6 +23,8 @@ fn send(practice: Practice, register: Model, action: Action) -> Reply? {
     :retire(entry) => practice.retire(entry + 1)
     :delete_marker(entry) => practice.surveyor.delete("/markers/{entry + 1}")
     :set_flood_level(house, flood) => practice.set_flood_level(house + 1, flood)
+    :delete_reading(age) => practice.surveyor.delete("/readings/{register.reading_aged(age) + 1}")
+    :delete_building(house) => practice.clerk.delete("/buildings/{house + 1}")
   }
 }
 
@@ -36,7 +39,7 @@ fn take_step(practice: Practice, edit register: Model, action: Action) {
 
   expect reply.status() == match action {
     :measure(_, _, _) => 201
-    :delete_marker(_) => 204
+    :delete_marker(_) | :delete_reading(_) | :delete_building(_) => 204
     else => 200
   }
 
@@ -47,13 +50,31 @@ fn take_step(practice: Practice, edit register: Model, action: Action) {
   }
 }
 
-fn listed<T: json.Json + Owned>(practice: Practice, path: Str) -> List<T> {
-  json.decode<List<T>>(practice.clerk.get(path).json_at("items"))
+fn expect_list<T: json.Json + Owned + Equal>(practice: Practice, path: Str, expected: List<T>) {
+  expect json.decode<List<T>>(practice.clerk.get(path).json_at("items")) == expected
 }
 
 fn compare_lists(practice: Practice, register: Model) {
-  expect listed<ListedReport>(practice, "/reports") == register.reports()
-  expect listed<ListedCrossing>(practice, "/crossings") == register.crossings()
+  expect_list(practice, "/reports", register.reports())
+  expect_list(practice, "/crossings", register.crossings())
+  expect_list(practice, "/markers", register.listed_markers())
+  expect_list(practice, "/buildings", register.listed_buildings())
+  expect_list(practice, "/readings", register.listed_readings())
+}
+
+// A run is checked for these once, at its end, since they'd double its requests.
+fn compare_histories_and_filters(practice: Practice, register: Model) {
+  (reports, readings) = (register.reports(), register.listed_readings())
+  for marker in register.listed_markers() {
+    id = marker.id
+    expect_list(practice, "/markers/{id}/history", register.history(id - 1))
+    expect_list(practice, "/reports?marker_id={id}", reports.filter(row => row.marker_id == id))
+    expect_list(practice, "/readings?marker_id={id}", readings.filter(row => row.marker_id == id))
+  }
+
+  for status in ["draft", "current", "must_reissue", "superseded"] {
+    expect_list(practice, "/reports?status={status}", reports.filter(row => row.status == status))
+  }
 }
 
 fn compare_with_model(actions: [Action]) {
@@ -69,6 +90,8 @@ fn compare_with_model(actions: [Action]) {
       take_step(practice, edit register, action)
       compare_lists(practice, register)
     }
+
+    compare_histories_and_filters(practice, register)
   })
 }
 
@@ -104,4 +127,62 @@ test "the server agrees with the model when the surveyor signs what they saw a w
     :sign(0),
     :look_and_sign(0),
   ])
+}
+
+test "the server agrees with the model when readings and buildings are deleted" {
+  compare_with_model([
+    // The earlier reading counts again, at its marker's new height, and then at the signed one.
+    :measure(0, 1, -1),
+    :correct(0, 0),
+    :delete_reading(0),
+    :measure(0, 1, -1),
+    :correct(0, -1),
+    :delete_reading(0),
+    :delete_reading(0),
+    // The earlier reading's entry has since been merged.
+    :measure(2, 0, 0),
+    :measure(2, 1, 0),
+    :merge(0, 2),
+    :delete_reading(0),
+    // A building goes once its last reading has, and so does a marker.
+    :look(2),
+    :delete_building(2),
+    :delete_reading(1),
+    :sign(2),
+    :delete_building(2),
+    :measure(2, 1, 0),
+    :set_flood_level(2, 1),
+    :delete_building(2),
+    :delete_marker(1),
+    :delete_reading(4),
+    :delete_marker(1),
+  ])
+}
+
+// Seldom picks what can't be undone, so that a long run isn't all refusals.
+fn pick_action(edit rng: random.Rng) -> Action {
+  (house, entry, height) = (rng.below(3), rng.below(4), rng.between(-1, 1))
+  match rng.below(40) {
+    0..=7 => :measure(house, entry, height)
+    8..=9 => :look(house)
+    10..=13 => :sign(house)
+    14..=19 => :look_and_sign(house)
+    20..=26 => :correct(entry, height)
+    27..=29 => :set_flood_level(house, height)
+    30..=34 => :delete_reading(rng.below(5))
+    35..=36 => :merge(entry, rng.below(4))
+    37 => :retire(entry)
+    38 => :delete_marker(entry)
+    else => :delete_building(house)
+  }
+}
+
+type Seed = u8 where it < 16
+
+// Generated lists are mostly too short to build a chain of replacements.
+test "the server agrees with the model over a long run" (seed: Seed) {
+  set_time_limit(5m)
+  var rng = random.new(seed), actions = List<Action>()
+  for _ in 0..80 { actions.push(pick_action(edit rng)) }
+  compare_with_model(actions)
 }

@@ -5,9 +5,12 @@ import json { Json }
 
 // There are few of each, so that actions often meet. The last entry has another zero level.
 pub type Entry = Int where 0 <= it <= 3
-pub type House = Int where 0 <= it <= 1
+pub type House = Int where 0 <= it <= 2
 pub type Height = Int where -1 <= it <= 1
 const foreign_entry = 3
+
+// How many readings have been entered since this one.
+pub type Age = Int where 0 <= it <= 4
 
 // The surveyor signs the report that they last looked at, however long ago that was.
 pub type Action =
@@ -20,9 +23,18 @@ pub type Action =
   | retire(Entry)
   | delete_marker(Entry)
   | set_flood_level(House, Height)
+  | delete_reading(Age)
+  | delete_building(House)
 
-data Marker { height: Int, into: Int? = none, is_retired: Bool = false, is_deleted: Bool = false }
-data Reading { house: Int, entry: Int, rise: Int }
+data Marker {
+  height: Int,
+  into: Int? = none,
+  is_retired: Bool = false,
+  is_deleted: Bool = false,
+  history: List<ListedChange> = [],
+}
+
+data Reading { house: Int, entry: Int, rise: Int, is_deleted: Bool = false }
 data Figures { reading: Int, entry: Int, height: Int, rise: Int, flood: Int }
 pub data Report { id: Int, revision: Int, figures: Figures }
 
@@ -31,6 +43,7 @@ data Building {
   signed: List<Report> = [],
   draft: Report? = none,
   seen: Report? = none,
+  is_deleted: Bool = false,
 }
 
 pub type Model {
@@ -41,7 +54,7 @@ pub type Model {
 }
 
 pub const first_heights: List<Int> = [-1, 0, 1, 0]
-pub const house_count = 2
+pub const house_count = 3
 
 pub fn Model.new() -> Model {
   Model {
@@ -52,12 +65,20 @@ pub fn Model.new() -> Model {
 
 fn Model.survivor(self, entry: Int) -> Int { @survivor(@markers[entry].into else return entry) }
 
+// It's negative if there haven't been that many readings.
+pub fn Model.reading_aged(self, age: Age) -> Int { @readings.size - 1 - age }
+
+fn Model.has_reading(self, matches: fn(Reading) -> Bool) -> Bool {
+  @readings.any(reading => not reading.is_deleted and matches(reading))
+}
+
 // ## What's refused
 
 // Returns the status and code that the action is refused with, if it is.
 pub fn Model.refusal(self, action: Action) -> Str? {
   match action {
-    :measure(_, entry, _) => @unless_listed(entry)
+    :measure(house, entry, _) => @unless_standing(house)
+      else @unless_listed(entry)
       else refuse_if(@markers[entry].is_retired, "409 marker_retired")
       else refuse_if(entry == foreign_entry, "409 different_datums")
     :sign(house) | :look_and_sign(house) => @unless_signable(house)
@@ -69,10 +90,14 @@ pub fn Model.refusal(self, action: Action) -> Str? {
     :retire(entry) =>
       @unless_listed(entry) else refuse_if(@markers[entry].is_retired, "409 marker_retired")
     :delete_marker(entry) => @unless_listed(entry) else refuse_if(
-      @readings.any(reading => @survivor(reading.entry) == entry),
+      @has_reading(reading => @survivor(reading.entry) == entry),
       "409 marker_in_use",
     )
-    :look(_) | :set_flood_level(_, _) => none
+    :set_flood_level(house, _) => @unless_standing(house)
+    :delete_reading(age) => @unless_deletable(@reading_aged(age))
+    :delete_building(house) => @unless_standing(house)
+      else refuse_if(@has_reading(reading => reading.house == house), "409 building_in_use")
+    :look(_) => none
   }
 }
 
@@ -83,6 +108,16 @@ fn refuse_if(is_refused: Bool, refusal: Str) -> Str? {
 fn Model.unless_listed(self, entry: Int) -> Str? {
   refuse_if(@markers[@survivor(entry)].is_deleted, "404 no_such_marker")
     else refuse_if(@markers[entry].into is not none, "409 marker_merged")
+}
+
+fn Model.unless_standing(self, house: Int) -> Str? {
+  refuse_if(@buildings[house].is_deleted, "404 no_such_building")
+}
+
+fn Model.unless_deletable(self, reading: Int) -> Str? {
+  if reading < 0 or @readings[reading].is_deleted { return "404 no_such_reading" }
+  signed = @buildings[@readings[reading].house].signed
+  refuse_if(signed.any(report => report.figures.reading == reading), "409 reading_in_use")
 }
 
 fn Model.unless_signable(self, house: Int) -> Str? {
@@ -112,17 +147,34 @@ pub fn Model.apply(edit self, action: Action) {
       building.signed.push(building.seen else panic("signing nothing is refused"))
       building.draft = none
     }
-    :correct(entry, height) => @markers[entry].height = height
-    :merge(a, b) => @markers[a].into = b
-    :retire(entry) => @markers[entry].is_retired = true
+    :correct(entry, height) => {
+      @record(entry, "corrected", height)
+      @markers[entry].height = height
+    }
+    :merge(a, b) => {
+      @record(a, "merged", @markers[b].height, merged_into: b + 1)
+      @markers[a].into = b
+    }
+    :retire(entry) => {
+      @record(entry, "retired", @markers[entry].height)
+      @markers[entry].is_retired = true
+    }
     :delete_marker(entry) => @markers[entry].is_deleted = true
     :set_flood_level(house, flood) => @buildings[house].flood = flood
+    :delete_reading(age) => @readings[@reading_aged(age)].is_deleted = true
+    :delete_building(house) => @buildings[house].is_deleted = true
   }
+}
+
+fn Model.record(edit self, entry: Int, kind: Str, to_mm: Int, merged_into: Int? = none) {
+  edit marker = @markers[entry]
+  marker.history.push(ListedChange { kind, from_mm: marker.height, to_mm, merged_into })
 }
 
 // Returns the figures of the building's newest reading, unless a signed report already has them.
 fn Model.unreported(self, house: Int) -> Figures? {
-  reading = try @readings.find_last_where(reading => reading.house == house)
+  reading =
+    try @readings.find_last_where(reading => reading.house == house and not reading.is_deleted)
   entry = @survivor(@readings[reading].entry)
   building = @buildings[house]
   figures = Figures {
@@ -168,6 +220,46 @@ pub fn Model.redraft(edit self, id_of_draft: fn(Int) -> Int) -> List<Int> {
 }
 
 // ## What the server should list
+
+fn rows(count: Size) -> List<Int> { List.filled_by(count, row => row) }
+
+pub data ListedMarker is Json { id: Int, height_mm: Int, is_retired: Bool, merged_into: Int? }
+
+pub fn Model.listed_markers(self) -> List<ListedMarker> {
+  rows(@markers.size).filter_map(entry => {
+    survivor = @survivor(entry)
+    marker = @markers[survivor]
+    if marker.is_deleted { return none }
+    ListedMarker {
+      id: entry + 1,
+      height_mm: marker.height,
+      is_retired: marker.is_retired,
+      merged_into: if survivor == entry { none } else { survivor + 1 },
+    }
+  })
+}
+
+pub data ListedChange is Json { kind: Text, from_mm: Int, to_mm: Int, merged_into: Int? }
+
+pub fn Model.history(self, entry: Int) -> List<ListedChange> { @markers[entry].history }
+
+pub data ListedBuilding is Json { id: Int, flood_mm: Int }
+
+pub fn Model.listed_buildings(self) -> List<ListedBuilding> {
+  rows(house_count)
+    .filter(house => not @buildings[house].is_deleted)
+    .map(house => ListedBuilding { id: house + 1, flood_mm: @buildings[house].flood })
+}
+
+pub data ListedReading is Json { id: Int, building_id: Int, marker_id: Int, rise_mm: Int }
+
+pub fn Model.listed_readings(self) -> List<ListedReading> {
+  rows(@readings.size).filter_map(row => {
+    Reading { house, entry, rise, is_deleted } = @readings[row]
+    if is_deleted { return none }
+    ListedReading { id: row + 1, building_id: house + 1, marker_id: entry + 1, rise_mm: rise }
+  })
+}
 
 pub data ListedReport is Json {
   id: Int,
@@ -258,5 +350,5 @@ fn Model.crossing(self, house: Int) -> ListedCrossing? {
 }
 
 pub fn Model.crossings(self) -> List<ListedCrossing> {
-  List.filled_by(house_count, house => house).filter_map(house => @crossing(house))
+  rows(house_count).filter_map(house => @crossing(house))
 }
