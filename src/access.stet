@@ -22,6 +22,8 @@ pub Role is Row
 // only `Staff`, and has none of the roles.
 pub const admin_rank = Role.all.size
 
+claim every role: Role { Int(role) < admin_rank }
+
 data TokenOwner is Row { id: Int, role: Role }
 
 // The admin's token is a setting. Every other is stored, as its hash.
@@ -59,6 +61,9 @@ pub check Surveyor { pub readonly account_id: Int }
 pub Surveyor is verbs.Caller<Text> {
   checks = roles_except(surveyor_roles)
   fn admit(take by: SignedIn<Text>, _: (), edit _tx: NoDatabase) -> Surveyor {
+    claim succeeds == (by.role == Int(Role.surveyor))
+    claim if succeeds { by.id.to_int() == some(result.account_id) }
+
     require_role(by, surveyor_roles)
     Surveyor { account_id: account_id_of(by) }
   }
@@ -72,6 +77,9 @@ pub check FieldWorker { pub readonly account_id: Int }
 pub FieldWorker is verbs.Caller<Text> {
   checks = roles_except(field_roles)
   fn admit(take by: SignedIn<Text>, _: (), edit _tx: NoDatabase) -> FieldWorker {
+    claim succeeds == (by.role == Int(Role.crew) or by.role == Int(Role.surveyor))
+    claim if succeeds { by.id.to_int() == some(result.account_id) }
+
     require_role(by, field_roles)
     FieldWorker { account_id: account_id_of(by) }
   }
@@ -85,6 +93,8 @@ pub check Office {}
 pub Office is verbs.Caller<Text> {
   checks = roles_except(office_roles)
   fn admit(take by: SignedIn<Text>, _: (), edit _tx: NoDatabase) -> Office {
+    claim succeeds == (by.role == Int(Role.clerk) or by.role == Int(Role.surveyor))
+
     require_role(by, office_roles)
     Office {}
   }
@@ -192,11 +202,11 @@ pub Reports is row_ids.Table {
 
 pub fn reports(_: Office) -> sql.Rows<Reports> { Reports.rows().read_only() }
 
-pub fn drafts_to_sign(_: Surveyor) -> Editable<Reports> {
-  Reports.rows().where("signed_at is null")
+pub fn draft_to_sign(_: Surveyor, id: Int, revision: Int) -> Editable<Reports> {
+  Reports.rows().where("id = {id} and revision = {revision} and signed_at is null")
 }
 
 // A crew's reading changes a draft too, so these ask for no role. package.stet lets only
-// drafts.stet call them.
+// drafts.stet call them, and what it writes can't have a signature.
 pub fn reports_to_compare() -> sql.Rows<Reports> { Reports.rows().read_only() }
-pub fn edit_drafts() -> Editable<Reports> { Reports.rows().where("signed_at is null") }
+pub fn edit_drafts() -> Editable<Reports> { Reports.rows().restrict_to("signed_at is null") }

@@ -19,6 +19,10 @@ import ./markers
 import ./readings
 import ./reports
 
+// No other route gets around the claims of these two.
+claim never uses access.draft_to_sign except [reports.sign]
+claim never uses access.edit_readings except [readings.add_reading]
+
 fn add_routes(edit router: http.Router<Text>) {
   accounts.add_routes(edit router)
   datums.add_routes(edit router)

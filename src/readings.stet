@@ -49,6 +49,13 @@ fn show_reading(_: SignedIn<Text>, edit tx: Tx, id: Id<Readings>) -> Reading { f
 data NewReading is Json { building_id: Id<Buildings>, marker_id: Id<Markers>, rise_mm: Millimeters }
 
 fn add_reading(worker: FieldWorker, edit tx: Tx, new: NewReading) -> Created<Reading> {
+  // No reading is taken from a marker that's retired, or from an entry that's merged.
+  claim before access.edit_readings(_) {
+    any markers.find(_, id) returned found {
+      id == new.marker_id and not found.is_retired and found.merged_into is none
+    }
+  }
+
   building = buildings.find(edit tx, new.building_id)
   marker = markers.find_unmerged(edit tx, new.marker_id)
   if marker.is_retired { fail error.conflict(code: "marker_retired") }

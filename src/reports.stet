@@ -91,6 +91,16 @@ fn show_report(office: Office, edit tx: Tx, id: Id<Reports>) -> Report { find(ed
 data Signature is Json { revision: Int }
 
 fn sign(surveyor: Surveyor, edit tx: Tx, id: Id<Reports>, signature: Signature) -> Report {
+  // Only the report and the revision that the surveyor named can be signed, and only once this
+  // transaction has found that to be the draft as it stands.
+  claim before access.draft_to_sign(_, draft_id, revision) {
+    draft_id == id.value
+      and revision == signature.revision
+      and any find(_, _, found_id) returned found {
+        found_id == id and found.status is :draft and found.revision == revision
+      }
+  }
+
   office = surveyor.in_office()
   report = find(edit tx, office, id)
   if report.status != :draft { fail error.conflict(code: "already_signed") }
@@ -101,9 +111,7 @@ fn sign(surveyor: Surveyor, edit tx: Tx, id: Id<Reports>, signature: Signature) 
     )
   }
 
-  tx.must_change("""
-    update {access.drafts_to_sign(surveyor)} set signed_by = {surveyor.account_id}, signed_at = now()
-    where id = {id}
-    """)
+  draft = access.draft_to_sign(surveyor, id.value, signature.revision)
+  tx.must_change("update {draft} set signed_by = {surveyor.account_id}, signed_at = now()")
   find(edit tx, office, id)
 }

@@ -1,7 +1,7 @@
 import keys
 import tasks
 import server/scenarios
-import ./scenes { refusal, test_keys, with_practice }
+import ./scenes { Practice, hire, refusal, test_keys, with_practice }
 
 with scenarios
 with Keys, keys.KeyChecks = test_keys()
@@ -54,6 +54,41 @@ test "a draft that has changed since the surveyor read it isn't signed" {
     _ = practice.measure(building, marker, 100)
     expect refusal(practice.sign(seen)) == "409 draft_changed"
     expect practice.status_of(seen.int_at("id")) == "draft"
+  })
+}
+
+test "a revision that a draft hasn't had isn't signed" {
+  with_practice(practice => {
+    id = practice.newest_report(practice.survey(practice.add_marker(3000), 250)).int_at("id")
+    for revision in [-1, 0, 2] {
+      expect refusal(practice.sign_revision(id, revision)) == "409 draft_changed"
+    }
+
+    expect practice.surveyor.post("/reports/{id}/sign", `{}`).status() == 400
+    expect practice.status_of(id) == "draft"
+  })
+}
+
+test "a signature, a line of history and a reading each name the account that made them" {
+  with_practice(first => {
+    // These are accounts 4 and 5.
+    second = Practice { ..copy first, surveyor: hire("sam", "surveyor"), crew: hire("cy", "crew") }
+    marker = first.add_marker(3000)
+    building = second.survey(marker, 250)
+    expect first.clerk.get("/readings/1").int_at("entered_by") == 5
+
+    signed = second.sign(first.newest_report(building))
+    expect (signed.int_at("signed_by"), signed.text_at("surveyor")) == (4, "sam")
+    expect signed.is_time_near("signed_at", 0s)
+
+    _ = second.correct(marker, 2900)
+    _ = second.retire(marker)
+    _ = second.merge(marker, into: first.add_marker(2900))
+    history = first.clerk.get("/markers/{marker}/history")
+    for i, reason in ["leveled again", "lost to a storm", "one brass disk"] {
+      expect (history.int_at("items.{i}.made_by"), history.text_at("items.{i}.reason"))
+        == (4, reason)
+    }
   })
 }
 
