@@ -2,7 +2,9 @@ import keys
 import server/access_test { Customer }
 import server/request_search
 import server/scenarios { anonymous }
-import ./scenes { Practice, admin, hire, test_keys, with_practice, with_server }
+import server/test_db
+import server/two_worlds
+import ./scenes { Practice, admin, hire, open_practice, test_keys, with_practice, with_server }
 
 with scenarios
 with Keys, keys.KeyChecks = test_keys()
@@ -76,6 +78,49 @@ fn set_up(name: Str) -> Customer {
 
   // The surveyor may call every route but the admin's.
   Customer { people: [surveyor] }
+}
+
+fn set_up_with_roles(name: Str) -> Customer {
+  surveyor = set_up(name).people[0]
+  (clerk, crew) = (hire("{name} clerk", "clerk"), hire("{name} crew", "crew"))
+  Customer {
+    people: [surveyor, clerk, crew],
+    staff: [admin()],
+    staff_only: ["/accounts/*"],
+    refused: [
+      (clerk, "POST PUT PATCH DELETE /* except /buildings/*"),
+      (crew, "POST PUT PATCH DELETE /* except /readings"),
+      (crew, "/* except /datums /markers/* /buildings/* /readings/*"),
+      (admin(), "POST PUT PATCH DELETE /* except /accounts/*"),
+      (admin(), "/* except /accounts/* /datums /markers/* /buildings/* /readings/*"),
+    ],
+    never_changes: [
+      ([clerk, crew, admin()], "select * from report where signed_at is not null"),
+      ([clerk, crew, admin()], "select * from marker"),
+      ([clerk, crew, admin()], "select * from marker_change"),
+    ],
+  }
+}
+
+// Unlike the list of routes above, this covers one that's added later.
+test "nobody but a surveyor signs or changes a marker, by any route" {
+  set_time_limit(10m)
+  access_test.run(with_server, set_up_with_roles, [:shared("/*")], read_rows: test_db.rows)
+}
+
+test "a crew member and the admin can't tell whether a report has been signed" {
+  set_time_limit(5m)
+  two_worlds.run(with_server, worlds => {
+    practice = open_practice()
+    marker = practice.add_marker(3000)
+    draft = practice.newest_report(practice.survey(marker, 250))
+    _ = worlds.secretly(
+      owner: practice.clerk,
+      outsiders: [practice.crew, admin()],
+      () => practice.sign(draft),
+    )
+    expect practice.measure(1, marker, 100).status() == 201
+  })
 }
 
 // A search starts many servers, and migrates a database for each, so all 128 seeds take too long.

@@ -1,5 +1,7 @@
+import codec
 import keys
 import server/scenarios { anonymous }
+import server/test_db
 import ./scenes { admin, hire, test_keys, with_server }
 
 with scenarios
@@ -33,5 +35,22 @@ test "a token stops working once it's replaced or revoked" {
     expect admin().get("/accounts").json_at("items")
       == `[{"id":1,"name":"ann","role":"surveyor","has_token":false}]`
     expect admin().post("/accounts/2/token", "").status() == 404
+  })
+}
+
+test "a token isn't stored, even in a reply that's kept for a retry" {
+  with_server(() => {
+    retrying = admin().with_header("idempotency-key", "k")
+    first = retrying.post("/accounts", `{"name":"bo","role":"surveyor"}`).text_at("token")
+    second = retrying.post("/accounts/1/token", "").text_at("token")
+    tables = test_db.rows("""
+      select query_to_xml(format('select t::text from %I t', tablename), true, false, '')::text
+      from pg_tables where schemaname = 'public'
+      """)
+    stored = tables.filter_map(row => row[0]).join("")
+    expect stored.contains("surveyor")
+    for token in [first, second] {
+      expect not stored.contains(token) and not stored.contains(codec.hex(token))
+    }
   })
 }
