@@ -158,6 +158,53 @@ test "when two entries are merged into each other at once, one survives" {
   })
 }
 
+test "a merge that races a correction and a reading leaves true reports and a true history" {
+  set_time_limit(5m)
+  with_practice(practice => {
+    (duplicate, survivor) = (practice.add_marker(3000), practice.add_marker(3010))
+    (issued, new) = (practice.survey(duplicate, 250), practice.add_building(3200))
+    _ = practice.issue(issued)
+    replies = simulate(only: [], () => tasks.map_index(3, i => match i {
+      0 => practice.merge(duplicate, into: survivor)
+      1 => practice.correct(survivor, 2900)
+      else => practice.measure(new, duplicate, 250)
+    }))
+
+    expect (replies[0].status(), replies[1].status()) == (200, 200)
+    is_measured = replies[2].status() == 201
+    expect is_measured or refusal(replies[2]) == "409 marker_merged"
+    drafts = practice.clerk.get("/reports?status=draft&marker_id={survivor}")
+    expect drafts.int_at("items.size") == if is_measured { 2 } else { 1 }
+    for i in 0..drafts.int_at("items.size") { expect drafts.int_at("items.{i}.floor_mm") == 3150 }
+
+    merged = practice.crew.get("/markers/{duplicate}/history")
+    expect merged.int_at("items.0.to_mm") == replies[0].int_at("marker.height_mm")
+  })
+}
+
+test "corrections that race each other leave one replacement, and a history with no gaps" {
+  set_time_limit(5m)
+  with_practice(practice => {
+    marker = practice.add_marker(3000)
+    building = practice.survey(marker, 250)
+    _ = practice.issue(building)
+    counts = simulate(only: [], () => {
+      tasks.map_index(3, i => redrafted(practice.correct(marker, 2900 + i)))
+    })
+
+    expect counts.sorted() == [[0, 1, 0], [0, 1, 0], [1, 0, 0]]
+    history = practice.crew.get("/markers/{marker}/history")
+    var height = 3000
+    for i in 0..3 {
+      expect history.int_at("items.{i}.from_mm") == height
+      height = history.int_at("items.{i}.to_mm")
+    }
+
+    draft = practice.newest_report(building)
+    expect (draft.int_at("marker_mm"), draft.int_at("revision")) == (height, 3)
+  })
+}
+
 test "a retired marker takes no readings, but its reports stand and can be corrected" {
   with_practice(practice => {
     marker = practice.add_marker(3000)

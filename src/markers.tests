@@ -63,3 +63,37 @@ test "when a marker is measured from and deleted at once, only one of those happ
     expect statuses == [201, 409] or statuses == [404, 204]
   })
 }
+
+test "every other height that's sent is held to the same rule" {
+  with_practice(practice => {
+    building = practice.survey(practice.add_marker(3000), 250)
+    before = practice.newest_report(building).body
+    for (method, path, body) in [
+      ("POST", "/markers/1/correct", `{"height_mm":MM,"reason":"x"}`),
+      ("POST", "/buildings", `{"address":"x","datum_id":1,"flood_mm":MM}`),
+      ("PUT", "/buildings/1/flood-level", `{"flood_mm":MM}`),
+      ("POST", "/readings", `{"building_id":1,"marker_id":1,"rise_mm":MM}`),
+    ] {
+      for height in ["0.5", "3000.0000000000000000001", "10000001", "-10000001", "null"] {
+        reply = practice.surveyor.call(method, path, body.replace("MM", height))
+        expect reply.status() == 400 and reply.text_at("field").ends_with("_mm")
+      }
+    }
+
+    expect practice.newest_report(building).body == before
+  })
+}
+
+test "the highest and lowest floors are exact, through a signature and a correction" {
+  limit = each(10_000_000, -10_000_000)
+  with_practice(practice => {
+    (marker, building) = (practice.add_marker(limit), practice.add_building(limit))
+    expect practice.measure(building, marker, limit).status() == 201
+    expect practice.sign(practice.newest_report(building)).int_at("floor_mm") == 2 * limit
+
+    expect practice.correct(marker, -limit).status() == 200
+    crossing = practice.clerk.get("/crossings")
+    expect crossing.int_at("items.0.old_floor_mm") == 2 * limit
+    expect crossing.int_at("items.0.floor_mm") == 0
+  })
+}

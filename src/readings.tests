@@ -1,4 +1,5 @@
 import keys
+import tasks
 import server/scenarios
 import ./scenes { refusal, test_keys, with_practice }
 
@@ -47,5 +48,23 @@ test "a reading under a signed report is kept, even once that's superseded" {
     _ = practice.measure(building, marker, 260)
     _ = practice.issue(building)
     expect refusal(practice.surveyor.delete("/readings/{id}")) == "409 reading_in_use"
+  })
+}
+
+test "when a reading is deleted as its draft is signed, only one of those happens" {
+  set_time_limit(2m)
+  delay = each(0ms, 200ms)
+  with_practice(practice => {
+    seen = practice.newest_report(practice.survey(practice.add_marker(3000), 250))
+    statuses = simulate(only: [], () => tasks.map_index(2, i => {
+      if i == 0 { return practice.surveyor.delete("/readings/1").status() }
+      scenarios.wait(delay)
+      practice.sign(seen).status()
+    }))
+
+    left = ["/readings", "/reports?status=current"].map(
+      path => practice.clerk.get(path).int_at("items.size")
+    )
+    expect (statuses, left) is ([204, 404], [0, 0]) | ([409, 200], [1, 1])
   })
 }
