@@ -4,7 +4,8 @@ import sql
 import server/db
 import server/scenarios
 import server/test_db
-import ./scenes { test_keys, with_practice }
+import ./main
+import ./scenes { open_practice, redrafted, test_keys, with_practice }
 
 with scenarios
 with Keys, keys.KeyChecks = test_keys()
@@ -305,5 +306,33 @@ test "the database won't undo a merge, or move the entry to another marker" {
       expect attempt("update marker set merged_into = {into} where id = {duplicate}")
         .contains("merge_is_final")
     }
+  })
+}
+
+// Building 1 has a signed report that names a merged entry, and a draft that names its survivor.
+const rows_of_first_release: Sql = """
+  insert into account (name, role) values ('ann', 'surveyor');
+  insert into datum (name, name_key) values ('NGVD29', 'ngvd29');
+  insert into marker (name, datum_id, height_mm, merged_into)
+    values ('a', 1, 3010, null), ('b', 1, 3010, 1);
+  insert into marker_change (marker_id, kind, from_mm, to_mm, merged_into, reason, made_by)
+    values (1, 'corrected', 3020, 3010, null, 'x', 1), (2, 'merged', 3000, 3010, 1, 'x', 1);
+  insert into building (address, datum_id, flood_mm) values ('x', 1, 3200);
+  with measured as (
+    insert into reading (building_id, marker_id, datum_id, rise_mm, entered_by) values (1, 2, 1, 250, 1))
+  insert into report (building_id, reading_id, marker_id, marker_mm, rise_mm, floor_mm, flood_mm,
+      side, replaces, signed_by, signed_at)
+    values (1, 1, 2, 3000, 250, 3250, 3200, 'at_or_above', null, 1, now()),
+      (1, 1, 1, 3010, 250, 3260, 3200, 'at_or_above', 1, null, null)
+  """
+
+test "a register from before the rules on signatures and history goes on working" {
+  steps_of_first_release = Migrations.steps[..21]
+  test_db.run(main.main, steps_of_first_release, inserts: [rows_of_first_release], () => {
+    practice = open_practice()
+    expect attempt("delete from marker_change").contains("history_is_kept")
+    expect redrafted(practice.correct(1, 2900)) == [0, 1, 0]
+    expect practice.sign(practice.newest_report(1)).int_at("floor_mm") == 3150
+    expect practice.status_of(1) == "superseded"
   })
 }
