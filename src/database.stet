@@ -225,8 +225,8 @@ pub Migrations is db.Schema {
         """,
     ),
     db_rules.on_update("account_role_is_final", "account", "new.role = old.role"),
-    // A draft names the surviving entry of its reading's marker. A signed report goes on naming
-    // that entry after a merge. Either way it has the reading's datum, as merged entries share one.
+    // A report names an entry of its reading's marker, and so has the reading's datum. To ask that
+    // a draft names the surviving entry, this would have to read signed_at, which slows signing.
     db_rules.always(
       "report_names_its_marker",
       "report",
@@ -235,9 +235,7 @@ pub Migrations is db.Schema {
           select 1 from reading
           join marker measured on measured.id = reading.marker_id
           join marker named on named.id = report.marker_id
-          where reading.id = report.reading_id
-            and named.survivor_id = measured.survivor_id
-            and (report.signed_at is not null or named.merged_into is null))
+          where reading.id = report.reading_id and named.survivor_id = measured.survivor_id)
         """,
     ),
     // A report's key to its reading is only checked at the commit, so without this, a reading could

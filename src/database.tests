@@ -194,7 +194,7 @@ fn name_in_draft(marker: Int) -> Text {
   attempt("update report set marker_id = {marker}, revision = revision + 1 where signed_at is null")
 }
 
-test "the database won't let a draft name any marker but its reading's survivor" {
+test "the database won't let a draft name any marker but its reading's" {
   with_practice(practice => {
     // The heights are equal, so that nothing but the marker is wrong.
     (measured, survivor) = (practice.add_marker(3000), practice.add_marker(3000))
@@ -203,11 +203,13 @@ test "the database won't let a draft name any marker but its reading's survivor"
     _ = practice.survey(measured, 250)
     rule = "report_names_its_marker"
     for marker in [unrelated, foreign] { expect name_in_draft(marker).contains(rule) }
-    expect attempt("update marker set merged_into = {survivor} where id = {measured}")
-      .contains(rule)
+    expect attempt("""
+      update report set marker_id = {foreign}, signed_by = {surveyor_id}, signed_at = now()
+      """)
+      != "saved"
 
     expect practice.merge(measured, into: survivor).status() == 200
-    expect name_in_draft(measured).contains(rule)
+    expect name_in_draft(unrelated).contains(rule)
     expect name_in_draft(survivor) == "saved"
     expect attempt("update report set marker_id = {measured}")
       .contains("new_figures_get_a_new_revision")
