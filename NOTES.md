@@ -23,6 +23,8 @@ Each has the answer that the program gives today.
 5. Heights are exact in whole millimeters: a floor is its marker's height plus the reading.
 6. Heights from different zero levels are never mixed, by a merge or in a report.
 7. A marker can't be deleted while any reading depends on it.
+8. A marker's history has every correction, merge and retirement. It's never rewritten, and is
+   deleted only with the marker.
 
 ## Other rules
 - A height or a reading is within 10 km of zero, and one with a fraction of a millimeter is refused.
@@ -42,4 +44,5 @@ Each has the answer that the program gives today.
 - A reading can be deleted unless a signed report rests on it, and a building unless it has readings.
 - `?marker_id` finds a reading by the entry that the crew named, and a report by the one that it names.
 - A building is in the list of crossings once, with its latest crossing.
+- An account's role never changes. Someone who takes on another role gets another account.
 - The admin manages accounts and can read markers, buildings and readings, but can't sign or see reports.

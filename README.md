@@ -74,23 +74,56 @@ Every caller sends a bearer token. The admin's is ADMIN_TOKEN, and the admin giv
 - `GET /healthz` needs no token.
 
 A correction has to finish within a request's 30 seconds, or it's rolled back. One that replaced
-20,000 signed reports took about 10 seconds on four cores, with nobody else writing.
+8,000 signed reports took under 2 seconds on four cores, with nobody else writing.
 
 ## How it's checked
-**Proved,** for all inputs (src/heights.stet and src/reissue.stet):
+The numbers are those of the rules in NOTES.md.
+
+### Proved
+These hold for all inputs. No proof sees what a SQL statement does, so each stops at the database.
 - A floor's height is exactly the marker's plus the reading, and it's `below` exactly when it's
-  lower than the flood level.
+  lower than the flood level (5, src/heights.stet).
 - Given a building's facts, its newest signed report and its draft, the step that's chosen leaves a
-  draft of those facts, unless the signed report already has them or there's no reading. Loading
-  those from the database and saving the step are only tested.
+  draft of those facts, unless the signed report already has them or there's no reading (3,
+  src/reissue.stet). Loading those and saving the step are only tested.
+- The signing route only tries to sign the report and the revision that the request names, and only
+  after finding that report to be a draft with that revision (4, src/reports.stet). No other route
+  uses the function that opens a draft for signing. The statements that find and sign it, and that
+  a valid signature is accepted, are only tested.
+- A route for surveyors, for field workers or for the office admits exactly its roles, and never the
+  admin's (4, src/access.stet). Finding a token's account and role, and that each route asks for the
+  right kind of caller, are only tested.
+- A reading is entered only after its marker has been found to be neither retired nor merged
+  (src/readings.stet). The statements that find the marker and save the reading are only tested.
 
-**Checked by the database** at each write, whoever makes it (src/database.stet):
-- A signed report isn't changed or deleted, and has at most one replacement.
-- A building's newest report has its newest reading, its marker's height and its flood level, and
-  its arithmetic is right.
-- Merged entries share a datum, and so do a reading's marker and building.
-- A marker that a reading depends on isn't deleted.
+### Checked by the database
+These are checked at each commit, whoever makes it (src/database.stet), and src/database.tests tries
+to break them by plain SQL.
+- A signed report isn't changed or deleted, and nor is its reading (1).
+- A building's reports form one chain, so each has at most one replacement (2).
+- A building's newest report has its newest reading, its marker's height and its flood level (3),
+  and every report's arithmetic is right (5).
+- A draft's figures don't change without a higher revision. A report begins as a draft, signing it
+  changes no figure, and the account that signs is a surveyor's (4).
+- Merged entries share a datum, and so do a reading's marker and building. A report names its
+  reading's marker, or another entry of that marker (6).
+- A marker that a reading depends on isn't deleted (7).
+- A marker isn't corrected, merged or retired without a line of history, and a new line has to fit
+  the marker and the line before it. A line is never changed, and is deleted only with the marker.
+  A merge isn't undone (8).
 
-**Only tested:** who may call each route, that a draft which has changed isn't signed, retiring, the
-lists of reissues and crossings, and what races, crashes and retries do. The server is also compared
-with a plain model of the register, on generated actions.
+The database can't tell who is at the keyboard, or what they saw. Someone who can write to it
+directly can still sign in a surveyor's name, delete a draft and reuse its id, or add a line of
+history with a made-up reason, author or first height. Whoever owns the tables can drop the rules.
+
+### Only tested
+- **Against a plain model** (src/model.tests), on generated and hand-written runs of readings,
+  signatures of fresh and stale drafts, corrections, merges, retirements, flood levels and
+  deletions. It compares each refusal, the counts of drafts, the reports, crossings, markers,
+  buildings and readings, and the markers' histories. This is also what shows that valid requests
+  are accepted, and that a draft names the surviving entry.
+- **Access:** who may call each route, including routes that are added later, that a crew member and
+  the admin can't tell whether a report has been signed, and that no token is stored.
+- **Input:** a fraction of a millimeter, or a height beyond 10 km, is refused wherever it's sent.
+- **Races,** in a few orders each, and crashes and retries during a correction. test/largest.py runs
+  the built server with 600 signed reports on one marker.
