@@ -93,8 +93,9 @@ These hold for all inputs. No proof sees what a SQL statement does, so each stop
 - A route for surveyors, for field workers or for the office admits exactly its roles, and never the
   admin's (4, src/access.stet). Finding a token's account and role, and that each route asks for the
   right kind of caller, are only tested.
-- A reading is entered only after its marker has been found to be neither retired nor merged
-  (src/readings.stet). The statements that find the marker and save the reading are only tested.
+- `POST /readings` only tries to save a reading after finding its marker to be neither retired nor
+  merged (src/readings.stet). The statements that find the marker and save the reading are only
+  tested.
 
 ### Checked by the database
 These are checked at each commit, whoever makes it (src/database.stet), and src/database.tests tries
