@@ -1,7 +1,8 @@
 #!/usr/bin/env python3
 """Runs the built server on a marker with many signed reports, with several callers at once.
 
-The number of buildings is the first argument, if there's one.
+The number of buildings is the first argument, if there's one. The last part, which has many more,
+enters them by psql.
 """
 import http.client
 import json
@@ -13,6 +14,7 @@ import time
 from concurrent.futures import ThreadPoolExecutor
 
 BUILDINGS = int(sys.argv[1]) if len(sys.argv) > 1 else 600
+MOST_BUILDINGS = 20_000
 ADMIN = "the-admin-token-for-this-script"
 FLOOD_MM = 3200
 local = threading.local()
@@ -55,9 +57,7 @@ def wait_until_up():
     sys.exit("the server didn't start")
 
 
-def run():
-    surveyor = call(ADMIN, "POST", "/accounts", {"name": "Sue", "role": "surveyor"})["token"]
-
+def run(surveyor):
     def post(path, **body):
         return call(surveyor, "POST", path, body)
 
@@ -111,12 +111,64 @@ def run():
     assert [draft["marker_mm"] for draft in drafts] == [height] * BUILDINGS
 
 
+def issue_by_sql(marker, count):
+    """Adds buildings with a signed report each, which would take minutes over HTTP."""
+    batch = f"""
+        with built as (
+          insert into building (address, datum_id, flood_mm)
+          select 'x', {marker["datum_id"]}, {FLOOD_MM} from generate_series(1, 1000) returning *),
+        measured as (
+          insert into reading (building_id, marker_id, datum_id, rise_mm, entered_by)
+          select id, {marker["id"]}, datum_id, 250, 1 from built returning *)
+        insert into report (building_id, reading_id, marker_id, marker_mm, rise_mm, floor_mm, flood_mm, side)
+        select building_id, id, marker_id, 3000, 250, 3250, {FLOOD_MM}, 'at_or_above' from measured;
+        analyze building, reading, report;
+        """
+    sign = f"update report set signed_by = 1, signed_at = now() where marker_id = {marker['id']};"
+    subprocess.run(
+        ["psql", "--quiet", "--set=ON_ERROR_STOP=1", os.environ["DATABASE_URL"]],
+        input=batch * (count // 1000) + sign, text=True, check=True)
+
+
+def correct_while_crews_work(surveyor):
+    """A correction that takes seconds succeeds, and so does each reading that's sent meanwhile."""
+    def post(path, **body):
+        return call(surveyor, "POST", path, body)
+
+    datum = post("/datums", name="NAVD88")["id"]
+    marker, other = [post("/markers", name="BM 2", datum_id=datum, height_mm=3000) for _ in range(2)]
+    timed(f"entering {MOST_BUILDINGS} reports", lambda: issue_by_sql(marker, MOST_BUILDINGS))
+    is_over = threading.Event()
+
+    def keep_measuring(marker_id):
+        while not is_over.wait(0.1):
+            building = post("/buildings", address="x", datum_id=datum, flood_mm=FLOOD_MM)["id"]
+            post("/readings", building_id=building, marker_id=marker_id, rise_mm=7)
+
+    local.connection.close()
+    with ThreadPoolExecutor(4) as pool:
+        crews = pool.map(keep_measuring, [marker["id"], other["id"]] * 2)
+        try:
+            corrected = timed(
+                "correcting while crews work",
+                lambda: post(f"/markers/{marker['id']}/correct", height_mm=2900, reason="x"))
+        finally:
+            is_over.set()
+        list(crews)
+
+    assert corrected["drafts"]["prepared"] == MOST_BUILDINGS
+    drafts = every_item(surveyor, f"/reports?status=draft&marker_id={marker['id']}")
+    assert {draft["marker_mm"] for draft in drafts} == {2900}
+
+
 with open("server.log", "w") as log:
     server = subprocess.Popen(
         [os.environ["PROGRAM"]], env={**os.environ, "ADMIN_TOKEN": ADMIN}, stdout=log, stderr=log)
     try:
         wait_until_up()
-        run()
+        token = call(ADMIN, "POST", "/accounts", {"name": "Sue", "role": "surveyor"})["token"]
+        run(token)
+        correct_while_crews_work(token)
     finally:
         server.terminate()
         server.wait()
