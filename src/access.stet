@@ -6,6 +6,7 @@ import json { Json }
 import keys
 import sql { Row }
 import server/auth
+import server/db { Tx }
 import server/http { SignedIn, Staff }
 import server/row_ids
 import server/tables
@@ -53,6 +54,13 @@ fn account_id_of(caller: SignedIn<Text>) -> Int {
   caller.id.to_int() else panic("only the admin has no account, and the admin has no role")
 }
 
+// Changes to the register take turns, across all copies of the server. So what a handler has
+// checked is still true when it commits, and a long correction can't lose to a stream of readings.
+// Each kind of caller that can change the register waits here as it's admitted.
+fn wait_for_turn(edit tx: Tx) {
+  _ = tx.one<Int>("select 1 from pg_advisory_xact_lock(hashtext('register'))")
+}
+
 const surveyor_roles: List<Role> = [:surveyor]
 
 // Keeps the markers, and signs reports.
@@ -60,8 +68,9 @@ pub check Surveyor { pub readonly account_id: Int }
 
 pub Surveyor is verbs.Caller<Text> {
   checks = roles_except(surveyor_roles)
-  fn admit(take by: SignedIn<Text>, _: (), edit _tx: NoDatabase) -> Surveyor {
-    claim succeeds == (by.role == Int(Role.surveyor))
+  fn admit(take by: SignedIn<Text>, _: (), edit _tx: Tx) -> Surveyor {
+    claim (wait_for_turn called) == (by.role == Int(Role.surveyor))
+    claim succeeds == (wait_for_turn returned _)
     claim if succeeds { by.id.to_int() == some(result.account_id) }
 
     require_role(by, surveyor_roles)
@@ -76,8 +85,9 @@ pub check FieldWorker { pub readonly account_id: Int }
 
 pub FieldWorker is verbs.Caller<Text> {
   checks = roles_except(field_roles)
-  fn admit(take by: SignedIn<Text>, _: (), edit _tx: NoDatabase) -> FieldWorker {
-    claim succeeds == (by.role == Int(Role.crew) or by.role == Int(Role.surveyor))
+  fn admit(take by: SignedIn<Text>, _: (), edit _tx: Tx) -> FieldWorker {
+    claim (wait_for_turn called) == (by.role == Int(Role.crew) or by.role == Int(Role.surveyor))
+    claim succeeds == (wait_for_turn returned _)
     claim if succeeds { by.id.to_int() == some(result.account_id) }
 
     require_role(by, field_roles)
@@ -87,7 +97,21 @@ pub FieldWorker is verbs.Caller<Text> {
 
 const office_roles: List<Role> = [:clerk, :surveyor]
 
-// Keeps the buildings, and reads reports.
+// Keeps the buildings.
+pub check BuildingKeeper {}
+
+pub BuildingKeeper is verbs.Caller<Text> {
+  checks = roles_except(office_roles)
+  fn admit(take by: SignedIn<Text>, _: (), edit _tx: Tx) -> BuildingKeeper {
+    claim (wait_for_turn called) == (by.role == Int(Role.clerk) or by.role == Int(Role.surveyor))
+    claim succeeds == (wait_for_turn returned _)
+
+    require_role(by, office_roles)
+    BuildingKeeper {}
+  }
+}
+
+// Reads reports. It changes nothing, so it needn't wait for a turn.
 pub check Office {}
 
 pub Office is verbs.Caller<Text> {
@@ -170,7 +194,7 @@ pub Buildings is row_ids.Table {
 }
 
 pub fn buildings() -> sql.Rows<Buildings> { Buildings.rows().read_only() }
-pub fn edit_buildings(_: Office) -> Editable<Buildings> { Buildings.rows() }
+pub fn edit_buildings(_: BuildingKeeper) -> Editable<Buildings> { Buildings.rows() }
 
 pub type Readings {}
 

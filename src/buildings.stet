@@ -7,7 +7,7 @@ import server/http { Created, SignedIn }
 import server/row
 import server/row_ids { Id }
 import server/verbs { Verbs }
-import ./access { Buildings, Datums, Office }
+import ./access { BuildingKeeper, Buildings, Datums }
 import ./datums
 import ./drafts { Redrafted }
 import ./heights { Millimeters }
@@ -44,10 +44,10 @@ fn show_building(_: SignedIn<Text>, edit tx: Tx, id: Id<Buildings>) -> Building 
 
 data NewBuilding is Json { address: Line, datum_id: Id<Datums>, flood_mm: Millimeters }
 
-fn add_building(office: Office, edit tx: Tx, new: NewBuilding) -> Created<Building> {
+fn add_building(keeper: BuildingKeeper, edit tx: Tx, new: NewBuilding) -> Created<Building> {
   datum = datums.find(edit tx, new.datum_id)
   Created(row.required(tx.execute_one<Building>("""
-    insert into {access.edit_buildings(office)} (address, datum_id, flood_mm)
+    insert into {access.edit_buildings(keeper)} (address, datum_id, flood_mm)
     values ({new.address}, {datum.id}, {new.flood_mm}) returning *
     """)))
 }
@@ -55,20 +55,25 @@ fn add_building(office: Office, edit tx: Tx, new: NewBuilding) -> Created<Buildi
 data FloodLevel is Json { flood_mm: Millimeters }
 data Outcome is Json { building: Building, drafts: Redrafted }
 
-fn set_flood_level(office: Office, edit tx: Tx, id: Id<Buildings>, level: FloodLevel) -> Outcome {
+fn set_flood_level(
+  keeper: BuildingKeeper,
+  edit tx: Tx,
+  id: Id<Buildings>,
+  level: FloodLevel,
+) -> Outcome {
   before = find(edit tx, id)
   building = Building { ..copy before, flood_mm: level.flood_mm }
-  tx.save(access.edit_buildings(office), before, building)
+  tx.save(access.edit_buildings(keeper), before, building)
   Outcome { building, drafts: drafts.refresh(edit tx, [id.value]) }
 }
 
 // This is for a building that was entered by mistake.
-fn delete_building(office: Office, edit tx: Tx, id: Id<Buildings>) {
+fn delete_building(keeper: BuildingKeeper, edit tx: Tx, id: Id<Buildings>) {
   building = find(edit tx, id)
   if tx.one<Int>("select id from {access.readings()} where building_id = {id} limit 1")
       is not none {
     fail error.conflict("That building has readings.", code: "building_in_use")
   }
 
-  tx.delete(access.edit_buildings(office), building)
+  tx.delete(access.edit_buildings(keeper), building)
 }
