@@ -73,8 +73,10 @@ Every caller sends a bearer token. The admin's is ADMIN_TOKEN, and the admin giv
 - To retry a write safely, send it with an `idempotency-key` header.
 - `GET /healthz` needs no token.
 
-A correction has to finish within a request's 30 seconds, or it's rolled back. One that replaced
-8,000 signed reports took under 2 seconds on four cores, with nobody else writing.
+Changes to the register take turns, so others wait while a correction runs. Reads don't, unless
+waiting changes have all of the server's 16 connections (SQL_POOL). A change has to finish within
+a request's 30 seconds, or it's rolled back. A correction that replaced 20,000 signed reports took
+6 seconds on four cores, with crews at work.
 
 ## How it's checked
 The numbers are those of the rules in NOTES.md.
@@ -90,9 +92,10 @@ These hold for all inputs. No proof sees what a SQL statement does, so each stop
   after finding that report to be a draft with that revision (4, src/reports.stet). No other route
   uses the function that opens a draft for signing. The statements that find and sign it, and that
   a valid signature is accepted, are only tested.
-- A route for surveyors, for field workers or for the office admits exactly its roles, and never the
-  admin's (4, src/access.stet). Finding a token's account and role, and that each route asks for the
-  right kind of caller, are only tested.
+- A route for surveyors, for field workers or for the office admits only its roles, and never the
+  admin's (4, src/access.stet). A caller who can change the register is admitted exactly when they
+  have the role and their wait for a turn has succeeded. The statement that waits, finding a token's
+  account and role, and that each route asks for the right kind of caller, are only tested.
 - `POST /readings` only tries to save a reading after finding its marker to be neither retired nor
   merged (src/readings.stet). The statements that find the marker and save the reading are only
   tested.
@@ -127,4 +130,5 @@ history with a made-up reason, author or first height. Whoever owns the tables c
   the admin can't tell whether a report has been signed, and that no token is stored.
 - **Input:** a fraction of a millimeter, or a height beyond 10 km, is refused wherever it's sent.
 - **Races,** in a few orders each, and crashes and retries during a correction. test/largest.py runs
-  the built server with 600 signed reports on one marker.
+  the built server with 600 signed reports on one marker, and then corrects one with 20,000 while
+  crews enter readings. It needs psql.

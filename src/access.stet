@@ -68,12 +68,13 @@ pub check Surveyor { pub readonly account_id: Int }
 
 pub Surveyor is verbs.Caller<Text> {
   checks = roles_except(surveyor_roles)
-  fn admit(take by: SignedIn<Text>, _: (), edit _tx: Tx) -> Surveyor {
+  fn admit(take by: SignedIn<Text>, _: (), edit tx: Tx) -> Surveyor {
     claim (wait_for_turn called) == (by.role == Int(Role.surveyor))
     claim succeeds == (wait_for_turn returned _)
     claim if succeeds { by.id.to_int() == some(result.account_id) }
 
     require_role(by, surveyor_roles)
+    wait_for_turn(edit tx)
     Surveyor { account_id: account_id_of(by) }
   }
 }
@@ -85,12 +86,13 @@ pub check FieldWorker { pub readonly account_id: Int }
 
 pub FieldWorker is verbs.Caller<Text> {
   checks = roles_except(field_roles)
-  fn admit(take by: SignedIn<Text>, _: (), edit _tx: Tx) -> FieldWorker {
+  fn admit(take by: SignedIn<Text>, _: (), edit tx: Tx) -> FieldWorker {
     claim (wait_for_turn called) == (by.role == Int(Role.crew) or by.role == Int(Role.surveyor))
     claim succeeds == (wait_for_turn returned _)
     claim if succeeds { by.id.to_int() == some(result.account_id) }
 
     require_role(by, field_roles)
+    wait_for_turn(edit tx)
     FieldWorker { account_id: account_id_of(by) }
   }
 }
@@ -102,11 +104,12 @@ pub check BuildingKeeper {}
 
 pub BuildingKeeper is verbs.Caller<Text> {
   checks = roles_except(office_roles)
-  fn admit(take by: SignedIn<Text>, _: (), edit _tx: Tx) -> BuildingKeeper {
+  fn admit(take by: SignedIn<Text>, _: (), edit tx: Tx) -> BuildingKeeper {
     claim (wait_for_turn called) == (by.role == Int(Role.clerk) or by.role == Int(Role.surveyor))
     claim succeeds == (wait_for_turn returned _)
 
     require_role(by, office_roles)
+    wait_for_turn(edit tx)
     BuildingKeeper {}
   }
 }
