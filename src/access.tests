@@ -1,7 +1,8 @@
 import keys
+import tasks
 import server/access_test { Customer }
 import server/request_search
-import server/scenarios { anonymous }
+import server/scenarios { Reply, anonymous }
 import server/test_db
 import server/two_worlds
 import ./scenes { Practice, admin, hire, open_practice, test_keys, with_practice, with_server }
@@ -120,6 +121,36 @@ test "a crew member and the admin can't tell whether a report has been signed" {
       () => practice.sign(draft),
     )
     expect practice.measure(1, marker, 100).status() == 201
+  })
+}
+
+// Sends a request during a slow correction, and returns its status. While it waits for its turn,
+// the admin revokes or replaces the surveyor's token.
+fn send_and_end_token(practice: Practice, method: Str, send: fn() -> Reply) -> Int {
+  colleague = Practice { ..copy practice, surveyor: hire("sam", "surveyor") }
+  marker = colleague.add_marker(3000)
+  _ = colleague.survey(marker, 250)
+
+  scenarios.set_peer("sql", :slow(100ms))
+  replies = tasks.map_index(3, i => {
+    scenarios.wait(400ms * i)
+    match i {
+      0 => colleague.correct(marker, 2900)
+      1 => send()
+      else => admin().call(method, "/accounts/1/token", "")
+    }
+  })
+
+  scenarios.set_peer("sql", :ok)
+  expect (replies[0].status(), replies[2].status()) is (200, 201 | 204)
+  replies[1].status()
+}
+
+test "a signature that's waiting its turn isn't saved once its token is revoked" {
+  with_practice(practice => {
+    draft = practice.newest_report(practice.survey(practice.add_marker(3000), 250))
+    expect send_and_end_token(practice, "DELETE", () => practice.sign(draft)) == 401
+    expect practice.status_of(draft.int_at("id")) == "draft"
   })
 }
 
