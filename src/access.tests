@@ -154,6 +154,20 @@ test "a signature that's waiting its turn isn't saved once its token is revoked"
   })
 }
 
+const surveyor_changes: List<Text> = routes
+  .filter(((route, allowed)) => allowed.contains("surveyor") and not route.starts_with("GET"))
+  .map(((route, _)) => route)
+
+test "no change is admitted with a token that was revoked or replaced while it waited" {
+  set_time_limit(5m)
+  [method, path] = each(surveyor_changes).words().list() else panic("a method and a path")
+  ending = each("DELETE", "POST")
+  with_practice(practice => {
+    expect send_and_end_token(practice, ending, () => practice.surveyor.call(method, path, ""))
+      == 401
+  })
+}
+
 // A search starts many servers, and migrates a database for each, so all 128 seeds take too long.
 type Seed = u8 where it < 2
 
