@@ -44,5 +44,7 @@ Each has the answer that the program gives today.
 - A reading can be deleted unless a signed report rests on it, and a building unless it has readings.
 - `?marker_id` finds a reading by the entry that the crew named, and a report by the one that it names.
 - A building is in the list of crossings once, with its latest crossing.
+- Once a token has been revoked or replaced, nothing more is saved with it. A change that was still
+  waiting for its turn gets 401.
 - An account's role never changes. Someone who takes on another role gets another account.
 - The admin manages accounts and can read markers, buildings and readings, but can't sign or see reports.

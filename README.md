@@ -74,7 +74,7 @@ Every caller sends a bearer token. The admin's is ADMIN_TOKEN, and the admin giv
 - `GET /healthz` needs no token.
 
 Changes to the register take turns, so others wait while a correction runs. Reads don't, unless
-waiting changes have all of the server's 16 connections (SQL_POOL). A change has to finish within
+waiting changes have used up the server's connections (SQL_POOL). A change has to finish within
 a request's 30 seconds, or it's rolled back. A correction that replaced 20,000 signed reports took
 6 seconds on four cores, with crews at work.
 
@@ -127,7 +127,8 @@ history with a made-up reason, author or first height. Whoever owns the tables c
   buildings and readings, and the markers' histories. This is also what shows that valid requests
   are accepted, and that a draft names the surviving entry.
 - **Access:** who may call each route, including routes that are added later, that a crew member and
-  the admin can't tell whether a report has been signed, and that no token is stored.
+  the admin can't tell whether a report has been signed, that no token is stored, and that a change
+  is refused if its token ends while it waits for its turn.
 - **Input:** a fraction of a millimeter, or a height beyond 10 km, is refused wherever it's sent.
 - **Races,** in a few orders each, and crashes and retries during a correction. test/largest.py runs
   the built server with 600 signed reports on one marker, and then corrects one with 20,000 while

@@ -25,23 +25,45 @@ pub const admin_rank = Role.all.size
 
 claim every role: Role { Int(role) < admin_rank }
 
+// The admin has no account.
+pub type Who = admin | holder(Holder)
+
+// An account, and the token that it was signed in by.
+pub type Holder { account_id: Int, token_hash: [u8; 32] }
+
+// The library keeps each caller's idempotency keys under this, so it outlasts a token.
+fn Who.library_id(self) -> Text {
+  match self {
+    :admin => "ADMIN_TOKEN"
+    :holder(holder) => "{holder.account_id}"
+  }
+}
+
 data TokenOwner is Row { id: Int, role: Role }
 
 // The admin's token is a setting. Every other is stored, as its hash.
-pub fn sign_in(request: http.SignInRequest, admin_token: keys.Key) -> auth.SignIn<Text> {
+pub fn sign_in(request: http.SignInRequest, admin_token: keys.Key) -> auth.SignIn<Who> {
   proof = auth.verify_key("ADMIN_TOKEN", request.bearer(), admin_token) catch e {
     return auth.key_unavailable(e)
   }
 
-  if proof is not none { return auth.by_proof(proof, admin_rank) }
+  if proof is not none {
+    return auth.by_proof_lookup_with_id(
+      proof,
+      _ => :found(Who.admin, admin_rank),
+      who => who.library_id(),
+    )
+  }
 
-  auth.by_hash(request.bearer(), hash => {
-    owner = Accounts.whole().find_by_token<TokenOwner>("token_hash", hash) else return :unknown
-    :found("{owner.id}", Int(owner.role))
-  })
+  auth.by_hash_with_id(request.bearer(), find_holder, who => who.library_id())
 }
 
-fn require_role(caller: SignedIn<Text>, allowed: [Role]) {
+fn find_holder(take token_hash: [u8; 32]) -> auth.LookupResult<Who> {
+  owner = Accounts.whole().find_by_token<TokenOwner>("token_hash", token_hash) else return :unknown
+  :found(:holder(Holder { account_id: owner.id, token_hash }), Int(owner.role))
+}
+
+fn require_role(caller: SignedIn<Who>, allowed: [Role]) {
   if not allowed.any(role => Int(role) == caller.role) { fail error.forbidden() }
 }
 
@@ -50,15 +72,22 @@ fn roles_except(allowed: [Role]) -> List<Str> {
   Role.all.filter(role => not allowed.has(role)).map(role => role.name)
 }
 
-fn account_id_of(caller: SignedIn<Text>) -> Int {
-  caller.id.to_int() else panic("only the admin has no account, and the admin has no role")
+fn holder_of(caller: SignedIn<Who>) -> Holder {
+  :holder(holder) = caller.id else panic("only the admin has no account, and the admin has no role")
+  holder
 }
 
 // Changes to the register take turns, across all copies of the server. So what a handler has
 // checked is still true when it commits, and a long correction can't lose to a stream of readings.
 // Each kind of caller that can change the register waits here as it's admitted.
-fn wait_for_turn(edit tx: Tx) {
-  _ = tx.one<Int>("select 1 from pg_advisory_xact_lock(hashtext('register'))")
+fn wait_for_turn(edit tx: Tx, holder: Holder) {
+  _ = tx.one<Int>("select 1 from pg_advisory_xact_lock(hashtext(current_schema() || '.register'))")
+
+  // The token may have ended during the wait. If it hasn't, this lock keeps it until the commit.
+  account = tx.one<Int>("""
+    select id from {Accounts.rows()} where token_hash = {holder.token_hash} for share
+    """)
+  if account is none { fail error.new(401, code: "token_ended") }
 }
 
 const surveyor_roles: List<Role> = [:surveyor]
@@ -66,16 +95,18 @@ const surveyor_roles: List<Role> = [:surveyor]
 // Keeps the markers, and signs reports.
 pub check Surveyor { pub readonly account_id: Int }
 
-pub Surveyor is verbs.Caller<Text> {
+pub Surveyor is verbs.Caller<Who> {
   checks = roles_except(surveyor_roles)
-  fn admit(take by: SignedIn<Text>, _: (), edit tx: Tx) -> Surveyor {
+  fn admit(take by: SignedIn<Who>, _: (), edit tx: Tx) -> Surveyor {
     claim (wait_for_turn called) == (by.role == Int(Role.surveyor))
     claim succeeds == (wait_for_turn returned _)
-    claim if succeeds { by.id.to_int() == some(result.account_id) }
+    claim if succeeds {
+      by.id is :holder(holder) and result.account_id == holder.account_id
+    }
 
     require_role(by, surveyor_roles)
-    wait_for_turn(edit tx)
-    Surveyor { account_id: account_id_of(by) }
+    wait_for_turn(edit tx, holder_of(by))
+    Surveyor { account_id: holder_of(by).account_id }
   }
 }
 
@@ -84,16 +115,18 @@ const field_roles: List<Role> = [:crew, :surveyor]
 // Enters readings.
 pub check FieldWorker { pub readonly account_id: Int }
 
-pub FieldWorker is verbs.Caller<Text> {
+pub FieldWorker is verbs.Caller<Who> {
   checks = roles_except(field_roles)
-  fn admit(take by: SignedIn<Text>, _: (), edit tx: Tx) -> FieldWorker {
+  fn admit(take by: SignedIn<Who>, _: (), edit tx: Tx) -> FieldWorker {
     claim (wait_for_turn called) == (by.role == Int(Role.crew) or by.role == Int(Role.surveyor))
     claim succeeds == (wait_for_turn returned _)
-    claim if succeeds { by.id.to_int() == some(result.account_id) }
+    claim if succeeds {
+      by.id is :holder(holder) and result.account_id == holder.account_id
+    }
 
     require_role(by, field_roles)
-    wait_for_turn(edit tx)
-    FieldWorker { account_id: account_id_of(by) }
+    wait_for_turn(edit tx, holder_of(by))
+    FieldWorker { account_id: holder_of(by).account_id }
   }
 }
 
@@ -102,14 +135,14 @@ const office_roles: List<Role> = [:clerk, :surveyor]
 // Keeps the buildings.
 pub check BuildingKeeper {}
 
-pub BuildingKeeper is verbs.Caller<Text> {
+pub BuildingKeeper is verbs.Caller<Who> {
   checks = roles_except(office_roles)
-  fn admit(take by: SignedIn<Text>, _: (), edit tx: Tx) -> BuildingKeeper {
+  fn admit(take by: SignedIn<Who>, _: (), edit tx: Tx) -> BuildingKeeper {
     claim (wait_for_turn called) == (by.role == Int(Role.clerk) or by.role == Int(Role.surveyor))
     claim succeeds == (wait_for_turn returned _)
 
     require_role(by, office_roles)
-    wait_for_turn(edit tx)
+    wait_for_turn(edit tx, holder_of(by))
     BuildingKeeper {}
   }
 }
@@ -117,9 +150,9 @@ pub BuildingKeeper is verbs.Caller<Text> {
 // Reads reports. It changes nothing, so it needn't wait for a turn.
 pub check Office {}
 
-pub Office is verbs.Caller<Text> {
+pub Office is verbs.Caller<Who> {
   checks = roles_except(office_roles)
-  fn admit(take by: SignedIn<Text>, _: (), edit _tx: NoDatabase) -> Office {
+  fn admit(take by: SignedIn<Who>, _: (), edit _tx: NoDatabase) -> Office {
     claim succeeds == (by.role == Int(Role.clerk) or by.role == Int(Role.surveyor))
 
     require_role(by, office_roles)
@@ -142,7 +175,7 @@ Accounts is tables.Shared {
   fixed = ["name", "role"]
 }
 
-pub fn edit_accounts(_: Staff<Text>) -> Editable<Accounts> { Accounts.rows() }
+pub fn edit_accounts(_: Staff<Who>) -> Editable<Accounts> { Accounts.rows() }
 
 pub data AccountName is Row { id: Int, name: Text }
 

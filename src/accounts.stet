@@ -6,11 +6,11 @@ import server/db { Page, Tx }
 import server/http { Staff }
 import server/row
 import server/verbs { Verbs }
-import ./access { Role }
+import ./access { Role, Who }
 import ./paging { Paging }
 import ./words { Name }
 
-pub fn add_routes(edit router: http.Router<Text>) {
+pub fn add_routes(edit router: http.Router<Who>) {
   router.read("GET /accounts", list_accounts)
   router.change("POST /accounts", add_account)
   router.change("DELETE /accounts/:id/token", revoke_token)
@@ -21,7 +21,7 @@ pub fn add_routes(edit router: http.Router<Text>) {
 
 data Account is Json, Row { id: Int, name: Text, role: Role, has_token: Bool }
 
-fn list_accounts(admin: Staff<Text>, paging: Paging) -> Page<Account> {
+fn list_accounts(admin: Staff<Who>, paging: Paging) -> Page<Account> {
   accounts: sql.Rows<Account> =
     "select id, name, role, token_hash is not null as has_token from {access.edit_accounts(admin)}"
   db.page<Account>(accounts, "id", paging.page())
@@ -29,7 +29,7 @@ fn list_accounts(admin: Staff<Text>, paging: Paging) -> Page<Account> {
 
 data NewAccount is Json { name: Name, role: Role }
 
-fn add_account(admin: Staff<Text>, edit tx: Tx, new: NewAccount) -> http.Response {
+fn add_account(admin: Staff<Who>, edit tx: Tx, new: NewAccount) -> http.Response {
   token = auth.new_token()
   id = row.required(tx.execute_one<Int>("""
     insert into {access.edit_accounts(admin)} (name, role, token_hash)
@@ -39,7 +39,7 @@ fn add_account(admin: Staff<Text>, edit tx: Tx, new: NewAccount) -> http.Respons
 }
 
 // The account's last token stops working.
-fn replace_token(admin: Staff<Text>, edit tx: Tx, id: Int) -> http.Response {
+fn replace_token(admin: Staff<Who>, edit tx: Tx, id: Int) -> http.Response {
   token = auth.new_token()
   tx.must_change(
     "update {access.edit_accounts(admin)} set token_hash = {token.hash} where id = {id}"
@@ -48,6 +48,6 @@ fn replace_token(admin: Staff<Text>, edit tx: Tx, id: Int) -> http.Response {
 }
 
 // The account stays, since the reports that it signed name it.
-fn revoke_token(admin: Staff<Text>, edit tx: Tx, id: Int) {
+fn revoke_token(admin: Staff<Who>, edit tx: Tx, id: Int) {
   tx.must_change("update {access.edit_accounts(admin)} set token_hash = null where id = {id}")
 }

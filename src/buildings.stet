@@ -7,14 +7,14 @@ import server/http { Created, SignedIn }
 import server/row
 import server/row_ids { Id }
 import server/verbs { Verbs }
-import ./access { BuildingKeeper, Buildings, Datums }
+import ./access { BuildingKeeper, Buildings, Datums, Who }
 import ./datums
 import ./drafts { Redrafted }
 import ./heights { Millimeters }
 import ./paging { Paging }
 import ./words { Line }
 
-pub fn add_routes(edit router: http.Router<Text>) {
+pub fn add_routes(edit router: http.Router<Who>) {
   router.read("GET /buildings", list_buildings)
   router.query("GET /buildings/:id", show_building)
   router.change("POST /buildings", add_building)
@@ -34,13 +34,11 @@ pub fn find(edit tx: Tx, id: Id<Buildings>) -> Building {
   tx.find<Building>(access.buildings(), id) else fail error.new(404, code: "no_such_building")
 }
 
-fn list_buildings(_: SignedIn<Text>, paging: Paging) -> Page<Building> {
+fn list_buildings(_: SignedIn<Who>, paging: Paging) -> Page<Building> {
   db.page<Building>(access.buildings(), "id", paging.page())
 }
 
-fn show_building(_: SignedIn<Text>, edit tx: Tx, id: Id<Buildings>) -> Building {
-  find(edit tx, id)
-}
+fn show_building(_: SignedIn<Who>, edit tx: Tx, id: Id<Buildings>) -> Building { find(edit tx, id) }
 
 data NewBuilding is Json { address: Line, datum_id: Id<Datums>, flood_mm: Millimeters }
 

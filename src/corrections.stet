@@ -7,14 +7,14 @@ import server/db { Page, Tx }
 import server/http { SignedIn }
 import server/row_ids { Id }
 import server/verbs { Verbs }
-import ./access { Markers, Surveyor }
+import ./access { Markers, Surveyor, Who }
 import ./drafts { Redrafted }
 import ./heights { Millimeters }
 import ./markers { Marker }
 import ./paging { Paging }
 import ./words { Line }
 
-pub fn add_routes(edit router: http.Router<Text>) {
+pub fn add_routes(edit router: http.Router<Who>) {
   router.query("GET /markers/:id/history", list_history)
   router.change("POST /markers/:id/correct", correct)
   router.change("POST /markers/:id/merge", merge)
@@ -37,7 +37,7 @@ data Change is Json, Row {
 
 data Entry is Json, Row { id: Int, change: format.Flat<Change>, made_at: Moment }
 
-fn list_history(_: SignedIn<Text>, edit tx: Tx, id: Id<Markers>, paging: Paging) -> Page<Entry> {
+fn list_history(_: SignedIn<Who>, edit tx: Tx, id: Id<Markers>, paging: Paging) -> Page<Entry> {
   marker = markers.find(edit tx, id)
   tx.page<Entry>(access.history().where("marker_id = {marker.id}"), "id", paging.page())
 }

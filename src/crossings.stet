@@ -5,11 +5,11 @@ import sql { Row }
 import server/db { Page }
 import server/http
 import server/verbs { Verbs }
-import ./access { Office }
+import ./access { Office, Who }
 import ./heights { Side }
 import ./paging { Paging }
 
-pub fn add_routes(edit router: http.Router<Text>) { router.read("GET /crossings", list_crossings) }
+pub fn add_routes(edit router: http.Router<Who>) { router.read("GET /crossings", list_crossings) }
 
 // `report_id` is the replacement, and the fields that begin with `old` are from what it replaces.
 data Crossing is Json, Row {

@@ -7,11 +7,11 @@ import server/db { Page, Tx }
 import server/http { Created, SignedIn }
 import server/row_ids { Id }
 import server/verbs { Verbs }
-import ./access { Datums, Surveyor }
+import ./access { Datums, Surveyor, Who }
 import ./paging { Paging }
 import ./words { Name }
 
-pub fn add_routes(edit router: http.Router<Text>) {
+pub fn add_routes(edit router: http.Router<Who>) {
   router.read("GET /datums", list_datums)
   router.change("POST /datums", add_datum)
 }
@@ -22,7 +22,7 @@ pub fn find(edit tx: Tx, id: Id<Datums>) -> Datum {
   tx.find<Datum>(access.datums(), id) else fail error.new(404, code: "no_such_datum")
 }
 
-fn list_datums(_: SignedIn<Text>, paging: Paging) -> Page<Datum> {
+fn list_datums(_: SignedIn<Who>, paging: Paging) -> Page<Datum> {
   db.page<Datum>(access.datums(), "id", paging.page())
 }
 

@@ -8,7 +8,7 @@ import system
 import server/config
 import server/db { Db }
 import server/http
-import ./access
+import ./access { Who }
 import ./accounts
 import ./buildings
 import ./corrections
@@ -23,7 +23,7 @@ import ./reports
 claim never uses access.draft_to_sign except [reports.sign]
 claim never uses access.edit_readings except [readings.add_reading]
 
-fn add_routes(edit router: http.Router<Text>) {
+fn add_routes(edit router: http.Router<Who>) {
   accounts.add_routes(edit router)
   datums.add_routes(edit router)
   markers.add_routes(edit router)

@@ -7,13 +7,13 @@ import server/http { Created, SignedIn }
 import server/row
 import server/row_ids { Id }
 import server/verbs { Verbs }
-import ./access { Datums, Markers, Surveyor }
+import ./access { Datums, Markers, Surveyor, Who }
 import ./datums
 import ./heights { Millimeters }
 import ./paging { Paging }
 import ./words { Name }
 
-pub fn add_routes(edit router: http.Router<Text>) {
+pub fn add_routes(edit router: http.Router<Who>) {
   router.read("GET /markers", list_markers)
   router.query("GET /markers/:id", show_marker)
   router.change("POST /markers", add_marker)
@@ -54,13 +54,13 @@ pub fn entries_of(edit tx: Tx, id: Id<Markers>) -> List<Int> {
 
 data Filter is http.Query { datum_id: Int? = none }
 
-fn list_markers(_: SignedIn<Text>, filter: Filter, paging: Paging) -> Page<Marker> {
+fn list_markers(_: SignedIn<Who>, filter: Filter, paging: Paging) -> Page<Marker> {
   var rows = access.markers()
   if filter.datum_id is some(id) { rows = rows.where("datum_id = {id}") }
   db.page<Marker>(rows, "id", paging.page())
 }
 
-fn show_marker(_: SignedIn<Text>, edit tx: Tx, id: Id<Markers>) -> Marker { find(edit tx, id) }
+fn show_marker(_: SignedIn<Who>, edit tx: Tx, id: Id<Markers>) -> Marker { find(edit tx, id) }
 
 data NewMarker is Json { name: Name, datum_id: Id<Datums>, height_mm: Millimeters }
 

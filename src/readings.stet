@@ -8,14 +8,14 @@ import server/http { Created, SignedIn }
 import server/row
 import server/row_ids { Id }
 import server/verbs { Verbs }
-import ./access { Buildings, FieldWorker, Markers, Readings, Surveyor }
+import ./access { Buildings, FieldWorker, Markers, Readings, Surveyor, Who }
 import ./buildings
 import ./drafts
 import ./heights { Millimeters }
 import ./markers
 import ./paging { Paging }
 
-pub fn add_routes(edit router: http.Router<Text>) {
+pub fn add_routes(edit router: http.Router<Who>) {
   router.read("GET /readings", list_readings)
   router.query("GET /readings/:id", show_reading)
   router.change("POST /readings", add_reading)
@@ -37,14 +37,14 @@ fn find(edit tx: Tx, id: Id<Readings>) -> Reading {
 
 data Filter is http.Query { building_id: Int? = none, marker_id: Int? = none }
 
-fn list_readings(_: SignedIn<Text>, filter: Filter, paging: Paging) -> Page<Reading> {
+fn list_readings(_: SignedIn<Who>, filter: Filter, paging: Paging) -> Page<Reading> {
   var rows = access.readings()
   if filter.building_id is some(id) { rows = rows.where("building_id = {id}") }
   if filter.marker_id is some(id) { rows = rows.where("marker_id = {id}") }
   db.page<Reading>(rows, "id", paging.page())
 }
 
-fn show_reading(_: SignedIn<Text>, edit tx: Tx, id: Id<Readings>) -> Reading { find(edit tx, id) }
+fn show_reading(_: SignedIn<Who>, edit tx: Tx, id: Id<Readings>) -> Reading { find(edit tx, id) }
 
 data NewReading is Json { building_id: Id<Buildings>, marker_id: Id<Markers>, rise_mm: Millimeters }
 

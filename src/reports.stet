@@ -6,11 +6,11 @@ import server/db { Page, Tx }
 import server/http
 import server/row_ids { Id }
 import server/verbs { Verbs }
-import ./access { Office, Reports, Surveyor }
+import ./access { Office, Reports, Surveyor, Who }
 import ./heights { Side }
 import ./paging { Paging }
 
-pub fn add_routes(edit router: http.Router<Text>) {
+pub fn add_routes(edit router: http.Router<Who>) {
   router.read("GET /reports", list_reports)
   router.query("GET /reports/:id", show_report)
   router.change("POST /reports/:id/sign", sign)
