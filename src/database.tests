@@ -190,6 +190,18 @@ test "the database won't change what a signed report refers to" {
   })
 }
 
+test "the database won't put another building in the place of a signed report's" {
+  with_practice(practice => {
+    _ = practice.issue(practice.survey(practice.add_marker(3000), 250))
+    expect attempt("""
+      with gone as (delete from building returning *)
+      insert into building select id, '2 Hill Street', datum_id, flood_mm from gone
+      """)
+      .contains("building_id_is_not_reused")
+    expect practice.clerk.get("/reports/1").text_at("address") == "1 Shore Road"
+  })
+}
+
 fn name_in_draft(marker: Int) -> Text {
   attempt("update report set marker_id = {marker}, revision = revision + 1 where signed_at is null")
 }
