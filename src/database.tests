@@ -202,6 +202,45 @@ test "the database won't put another building in the place of a signed report's"
   })
 }
 
+// Tries to put a copy in the place of each table's first row, by deleting that or by renumbering
+// it. It lists the tables that allow that in a new one, `swappable`.
+const swap_every_table: Sql = """
+  do $$
+  declare name text; columns text; way text; allowed text[] := array[]::text[];
+  begin
+    for name, columns in
+      select table_name, string_agg(column_name, ', ') from information_schema.columns
+      where table_schema = 'public' and table_name !~ '^st_' and is_generated = 'NEVER'
+      group by 1 having bool_or(column_name = 'id')
+    loop
+      foreach way in array array['delete from %1$I', 'update %1$I set id = 99'] loop
+        begin
+          execute format(
+            'with before as (select * from %1$I where id = 1), gone as (' || way ||
+            ' where id = 1 returning 1) insert into %1$I (%2$s) select %2$s from before, gone',
+            name, columns);
+          set constraints all immediate;
+          raise sqlstate 'UNDO0';
+        exception
+          when sqlstate 'UNDO0' then allowed := allowed || name;
+          when integrity_constraint_violation then null;
+        end;
+      end loop;
+    end loop;
+    create table swappable as select distinct unnest(allowed) as name;
+  end $$
+  """
+
+test "no row that a signed report rests on can be swapped for another with its id" {
+  with_practice(practice => {
+    // Marker 1 has no history to hold it, and marker 2 gives that table a row.
+    _ = practice.issue(practice.survey(practice.add_marker(3000), 250))
+    _ = practice.retire(practice.add_marker(3000))
+    expect attempt("{swap_every_table}") == "saved"
+    expect test_db.rows("select name from swappable order by 1").filter_map(row => row[0]) == []
+  })
+}
+
 fn name_in_draft(marker: Int) -> Text {
   attempt("update report set marker_id = {marker}, revision = revision + 1 where signed_at is null")
 }
