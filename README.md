@@ -103,7 +103,8 @@ These hold for all inputs. No proof sees what a SQL statement does, so each stop
 ### Checked by the database
 These are checked at each commit, whoever makes it (src/database.stet), and src/database.tests tries
 to break them by plain SQL.
-- A signed report isn't changed or deleted, and nor is its reading (1).
+- A signed report isn't changed or deleted, and nor is its reading. The address, zero level and
+  surveyor's name that it shows don't change, and its marker isn't swapped for another (1).
 - A building's reports form one chain, so each has at most one replacement (2).
 - A building's newest report has its newest reading, its marker's height and its flood level (3),
   and every report's arithmetic is right (5).

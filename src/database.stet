@@ -313,5 +313,32 @@ pub Migrations is db.Schema {
           where earlier.id = old.merged_into and earlier.survivor_id = new.merged_into)
         """,
     ),
+    // A foreign key is content with any row that has the id when the statement ends. So without
+    // these, a signed report's address, zero level, marker or surveyor could be swapped for
+    // another.
+    db_rules.on_update("account_id_is_final", "account", "new.id = old.id"),
+    db_rules.on_delete(
+      "account_id_is_not_reused",
+      "account",
+      "not exists (select 1 from account where account.id = old.id)",
+    ),
+    db_rules.on_update("building_id_is_final", "building", "new.id = old.id"),
+    db_rules.on_delete(
+      "building_id_is_not_reused",
+      "building",
+      "not exists (select 1 from building where building.id = old.id)",
+    ),
+    db_rules.on_update("datum_id_is_final", "datum", "new.id = old.id"),
+    db_rules.on_delete(
+      "datum_id_is_not_reused",
+      "datum",
+      "not exists (select 1 from datum where datum.id = old.id)",
+    ),
+    db_rules.on_update("marker_id_is_final", "marker", "new.id = old.id"),
+    db_rules.on_delete(
+      "marker_id_is_not_reused",
+      "marker",
+      "not exists (select 1 from marker where marker.id = old.id)",
+    ),
   ]
 }
