@@ -60,6 +60,27 @@ test "the database keeps a building's reports in one chain" {
   })
 }
 
+// Adds a report that replaces itself, and signs it, in one transaction.
+const signed_loop: Sql = """
+  do $$ begin
+    insert into report (id, replaces, building_id, reading_id, marker_id, marker_mm, rise_mm,
+      floor_mm, flood_mm, side)
+    select 50, 50, building_id, reading_id, marker_id, marker_mm, rise_mm, floor_mm, flood_mm, side
+    from report where id = 1;
+    update report set signed_by = 1, signed_at = now() where id = 50;
+  end $$
+  """
+
+test "the database refuses a report that replaces itself" {
+  with_practice(practice => {
+    marker = practice.add_marker(3000)
+    _ = practice.issue(practice.survey(marker, 250))
+    outcome = attempt("{signed_loop}")
+    expect practice.correct(marker, 2900).status() == 200
+    expect outcome.contains("replaces_an_older_report")
+  })
+}
+
 test "the database won't change a draft's figures without a new revision" {
   with_practice(practice => {
     _ = practice.survey(practice.add_marker(3000), 250)
