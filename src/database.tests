@@ -81,6 +81,21 @@ test "the database refuses a report that replaces itself" {
   })
 }
 
+// The server takes the highest id for the end of a chain, and ids that only rise can't form a loop.
+test "the database takes a replacement exactly when its id is higher" {
+  id = each(-1, 0, 2, 50)
+  with_practice(practice => {
+    _ = practice.issue(practice.survey(practice.add_marker(3000), 250))
+    outcome = attempt("""
+      insert into report (id, replaces, building_id, reading_id, marker_id, marker_mm, rise_mm,
+        floor_mm, flood_mm, side)
+      select {id}, id, building_id, reading_id, marker_id, marker_mm, rise_mm, floor_mm, flood_mm, side
+      from report
+      """)
+    expect if id > 1 { outcome == "saved" } else { outcome.contains("replaces_an_older_report") }
+  })
+}
+
 test "the database won't change a draft's figures without a new revision" {
   with_practice(practice => {
     _ = practice.survey(practice.add_marker(3000), 250)
