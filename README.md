@@ -105,7 +105,7 @@ These are checked at each commit, whoever makes it (src/database.stet), and src/
 to break them by plain SQL.
 - A signed report isn't changed or deleted, and nor is its reading. The address, zero level and
   surveyor's name that it shows don't change, and its marker isn't swapped for another (1).
-- A building's reports form one chain, so each has at most one replacement (2).
+- A building's reports form one chain, in the order of their ids, so each has at most one replacement (2).
 - A building's newest report has its newest reading, its marker's height and its flood level (3),
   and every report's arithmetic is right (5).
 - A draft's figures don't change without a higher revision. A report begins as a draft, signing it

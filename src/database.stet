@@ -340,5 +340,10 @@ pub Migrations is db.Schema {
       "marker",
       "not exists (select 1 from marker where marker.id = old.id)",
     ),
+    // So a chain has no loop, and its newest report is the one with the highest id.
+    db.step(
+      "order_replacements",
+      "alter table report add constraint replaces_an_older_report check (replaces < id)",
+    ),
   ]
 }

@@ -54,9 +54,10 @@ test "the database keeps a building's reports in one chain" {
     expect copy_first_report(replaces: 1, is_signed: false) == "saved"
     expect copy_first_report(replaces: 1).contains("replaced_once")
 
-    rule = "report_keeps_its_place"
-    expect attempt("update report set replaces = id where signed_at is null").contains(rule)
-    expect attempt("update report set id = 99 where signed_at is null").contains(rule)
+    expect attempt("update report set replaces = id where signed_at is null")
+      .contains("replaces_an_older_report")
+    expect attempt("update report set id = 99 where signed_at is null")
+      .contains("report_keeps_its_place")
   })
 }
 
