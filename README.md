@@ -97,8 +97,8 @@ These hold for all inputs. No proof sees what a SQL statement does, so each stop
   have the role and their wait for a turn has succeeded. The statement that waits, finding a token's
   account and role, and that each route asks for the right kind of caller, are only tested.
 - `POST /readings` only tries to save a reading after finding its marker to be neither retired nor
-  merged (src/readings.stet). The statements that find the marker and save the reading are only
-  tested.
+  merged (src/readings.stet). No other route can open the readings for writing. The statements that
+  find the marker and save the reading are only tested.
 
 ### Checked by the database
 These are checked at each commit, whoever makes it (src/database.stet), and src/database.tests tries

@@ -246,7 +246,11 @@ pub Readings is row_ids.Table {
 
 pub fn readings() -> sql.Rows<Readings> { Readings.rows().read_only() }
 pub fn edit_readings(_: FieldWorker) -> Editable<Readings> { Readings.rows() }
-pub fn readings_to_delete(_: Surveyor) -> Editable<Readings> { Readings.rows() }
+
+// This returns the statement and not the rows, so that it can't be used to add a reading.
+pub fn delete_reading(_: Surveyor, id: Int) -> sql.Statement {
+  "delete from {Readings.rows()} where id = {id}"
+}
 
 pub type Reports {}
 

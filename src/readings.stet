@@ -86,6 +86,6 @@ fn delete_reading(surveyor: Surveyor, edit tx: Tx, id: Id<Readings>) {
     fail error.conflict("A signed report rests on that reading.", code: "reading_in_use")
   }
 
-  tx.delete(access.readings_to_delete(surveyor), reading)
+  tx.must_change(access.delete_reading(surveyor, id.value))
   _ = drafts.refresh(edit tx, [reading.building_id.value])
 }
