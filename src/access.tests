@@ -2,7 +2,7 @@ import keys
 import tasks
 import server/access_test { Customer }
 import server/request_search
-import server/scenarios { Reply, anonymous }
+import server/scenarios { Reply, TestClient, anonymous }
 import server/test_db
 import server/two_worlds
 import ./scenes { Practice, admin, hire, open_practice, test_keys, with_practice, with_server }
@@ -107,6 +107,38 @@ fn set_up_with_roles(name: Str) -> Customer {
 test "nobody but a surveyor signs or changes a marker, by any route" {
   set_time_limit(10m)
   access_test.run(with_server, set_up_with_roles, [:shared("/*")], read_rows: test_db.rows)
+}
+
+// The test above leaves these out, since each only works once.
+test "a request that can't be repeated changes nothing when the wrong role sends it" {
+  with_practice(practice => {
+    (duplicate, survivor) = (practice.add_marker(3000), practice.add_marker(3010))
+    draft = practice.newest_report(practice.survey(survivor, 250))
+    empty = practice.add_building(0)
+    outside_office: List<TestClient> = [admin(), practice.crew]
+    not_surveyors = outside_office + [practice.clerk]
+    for (method, path, body, refused) in [
+      ("POST", "/reports/{draft.int_at("id")}/sign", `{"revision":1}`, not_surveyors),
+      ("POST", "/markers/{survivor}/retire", `{"reason":"x"}`, not_surveyors),
+      ("POST", "/markers/{duplicate}/merge", `{"into":2,"reason":"x"}`, not_surveyors),
+      ("DELETE", "/buildings/{empty}", "", outside_office),
+    ] {
+      before = register_rows()
+      for client in refused { expect client.call(method, path, body).status() == 403 }
+      expect register_rows() == before
+
+      expect practice.surveyor.call(method, path, body).status() is 200 | 204
+      expect register_rows() != before
+    }
+  })
+}
+
+fn register_rows() -> List<List<Text?>> {
+  test_db.rows("""
+    select report::text from report union all select marker::text from marker
+    union all select marker_change::text from marker_change
+    union all select building::text from building order by 1
+    """)
 }
 
 test "a crew member and the admin can't tell whether a report has been signed" {
