@@ -200,6 +200,27 @@ test "no change is admitted with a token that was revoked or replaced while it w
   })
 }
 
+test "a change that has begun is saved before the revoking of its token is answered, or never" {
+  set_time_limit(5m)
+  delay = 200ms * each(0..5)
+  with_practice(practice => {
+    building = practice.survey(practice.add_marker(3000), 250)
+    scenarios.set_peer("sql", :slow(100ms))
+    seen = tasks.map_index(2, i => {
+      if i == 0 {
+        expect practice.set_flood_level(building, 3300).status() is 200 | 401
+      } else {
+        scenarios.wait(delay)
+        expect admin().delete("/accounts/3/token").status() == 204  // the clerk's
+      }
+
+      register_rows()
+    })
+
+    expect seen[0] == seen[1]
+  })
+}
+
 // A search starts many servers, and migrates a database for each, so all 128 seeds take too long.
 type Seed = u8 where it < 2
 

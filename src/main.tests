@@ -159,6 +159,18 @@ test "the server agrees with the model when readings and buildings are deleted" 
   ])
 }
 
+test "the server agrees with the model when only one of two merged entries is retired" {
+  (duplicate, survivor) = each((0, 1), (1, 0))
+  compare_with_model([
+    :retire(0),
+    :merge(duplicate, survivor),
+    :measure(2, survivor, 0),
+    :retire(survivor),
+    :merge(survivor, 2),
+    :measure(2, 2, 0),
+  ])
+}
+
 // Seldom picks what can't be undone, so that a long run isn't all refusals.
 fn pick_action(edit rng: random.Rng) -> Action {
   (house, entry, height) = (rng.below(3), rng.below(4), rng.between(-1, 1))
