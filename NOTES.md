@@ -2,6 +2,15 @@
 
 ## Open questions about the spec
 Each has the answer that the program gives today.
+- **Should the admin be able to sign as a surveyor?** Today they can, in two steps. The admin's own
+  token can't sign, but replacing a surveyor's token shows the admin the new one, and it signs in
+  that surveyor's name. The alternative is a secret that only the surveyor ever sees.
+- **Should a search by marker include the entries that were merged into it?** It doesn't. So
+  `/reports?status=must_reissue&marker_id=2` leaves out a report that names an entry merged into 2,
+  even when it's 2's correction that made it untrue. The list without `marker_id` has them all.
+  Readings and history are kept by entry too, so a merge shows only in the duplicate's history.
+- **Is a retired marker still retired once it's merged into a live entry?** No, the survivor decides,
+  so crews can measure from it again. The alternative is to retire both, or to refuse the merge.
 - **Is a floor exactly at the flood level below it?** No. Only a lower floor is `below`.
 - **Can a building have several floors?** No, it has one, and its newest reading gives that floor's
   height. A wing with a floor of its own is entered as another building.
@@ -29,7 +38,8 @@ Each has the answer that the program gives today.
 ## Other rules
 - A height or a reading is within 10 km of zero, and one with a fraction of a millimeter is refused.
 - Names have up to 200 characters, and addresses and reasons 500. None can be edited.
-- Datums' names are unique, ignoring case. Markers' names and buildings' addresses needn't be.
+- Datums' names are unique, ignoring case and the spaces around them. "NAVD 88" and "NAVD88" are two
+  datums, and a datum can't be deleted. Markers' names and buildings' addresses needn't be unique.
 - The newest reading is the one that was entered last. It replaces a signed report even if it gives
   the same floor.
 - A building has at most one draft. A draft replacement is withdrawn if its signed report becomes
@@ -47,4 +57,5 @@ Each has the answer that the program gives today.
 - Once a token has been revoked or replaced, nothing more is saved with it. A change that was still
   waiting for its turn gets 401.
 - An account's role never changes. Someone who takes on another role gets another account.
-- The admin manages accounts and can read markers, buildings and readings, but can't sign or see reports.
+- The admin's token manages accounts and reads markers, buildings and readings. It can't sign or see
+  reports.

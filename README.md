@@ -69,8 +69,11 @@ Every caller sends a bearer token. The admin's is ADMIN_TOKEN, and the admin giv
   is a draft) or `superseded` (its replacement is signed). Only `status` and `replacement_id`, which
   come from the replacement, differ when a signed report is read again.
 - A list is `{"items": […], "next": …}`, with up to 200 items. Pass `next` as `?after` for more.
-- A refusal is `{"error": …, "code": …}`, such as a 409 with `different_datums` or `draft_changed`.
-- To retry a write safely, send it with an `idempotency-key` header.
+- A filter that a route doesn't have is ignored.
+- A refusal is `{"error": …}`. One that the register makes also has a `code`, such as a 409 with
+  `different_datums` or `draft_changed`.
+- To retry a write safely, send it with an `idempotency-key` header. A token is only sent once, so a
+  repeat of `POST /accounts` gets a 409, and a repeat of `POST /accounts/:id/token` makes another.
 - `GET /healthz` needs no token.
 
 Changes to the register take turns, so others wait while a correction runs. Reads don't, unless
@@ -127,8 +130,8 @@ history with a made-up reason, author or first height. Whoever owns the tables c
   deletions. It compares each refusal, the counts of drafts, the reports, crossings, markers,
   buildings and readings, and the markers' histories. This is also what shows that valid requests
   are accepted, and that a draft names the surviving entry.
-- **Access:** who may call each route, including routes that are added later, that a crew member and
-  the admin can't tell whether a report has been signed, that no token is stored, and that a change
+- **Access:** who may call each route, including routes that are added later, that a crew member's
+  token and the admin's can't tell whether a report has been signed, that no token is stored, and that a change
   is refused if its token ends while it waits for its turn.
 - **Input:** a fraction of a millimeter, or a height beyond 10 km, is refused wherever it's sent.
 - **Races,** in a few orders each, and crashes and retries during a correction. test/largest.py runs
