@@ -74,7 +74,7 @@ Every caller sends a bearer token. The admin's is ADMIN_TOKEN, and the admin giv
   `different_datums` or `draft_changed`.
 - To retry a write safely, send it with an `idempotency-key` header. A token is only sent once, so a
   repeat of `POST /accounts` gets a 409, and a repeat of `POST /accounts/:id/token` makes another.
-- `GET /healthz` needs no token.
+- `GET /healthz` needs no token, and doesn't ask the database.
 
 Changes to the register take turns, so others wait while a correction runs. Reads don't, unless
 waiting changes have used up the server's connections (SQL_POOL). A change has to finish within
@@ -131,8 +131,8 @@ history with a made-up reason, author or first height. Whoever owns the tables c
   buildings and readings, and the markers' histories. This is also what shows that valid requests
   are accepted, and that a draft names the surviving entry.
 - **Access:** who may call each route, including routes that are added later, that a crew member's
-  token and the admin's can't tell whether a report has been signed, that no token is stored, and that a change
-  is refused if its token ends while it waits for its turn.
+  token and the admin's can't tell whether a report has been signed, that no token is stored, and
+  that nothing is saved with a token once it has been revoked or replaced.
 - **Input:** a fraction of a millimeter, or a height beyond 10 km, is refused wherever it's sent.
 - **Races,** in a few orders each, and crashes and retries during a correction. test/largest.py runs
   the built server with 600 signed reports on one marker, and then corrects one with 20,000 while
