@@ -2,33 +2,19 @@
 
 ## Open questions about the spec
 Each has the answer that the program gives today.
-- **Should the admin be able to sign as a surveyor?** Today they can, in two steps. The admin's own
-  token can't sign, but replacing a surveyor's token shows the admin the new one, and it signs in
-  that surveyor's name. The alternative is a secret that only the surveyor ever sees.
 - **Should a search by marker include the entries that were merged into it?** It doesn't. So
   `/reports?status=must_reissue&marker_id=2` leaves out a report that names an entry merged into 2,
   even when it's 2's correction that made it untrue. The list without `marker_id` has them all.
   Readings and history are kept by entry too, so a merge shows only in the duplicate's history.
 - **Is a retired marker still retired once it's merged into a live entry?** No, the survivor decides,
   so crews can measure from it again. The alternative is to retire both, or to refuse the merge.
-- **Is a floor exactly at the flood level below it?** No. Only a lower floor is `below`.
-- **Can a building have several floors?** No, it has one, and its newest reading gives that floor's
-  height. A wing with a floor of its own is entered as another building.
-- **Does retiring a marker cast doubt on the readings already taken from it?** No. It only stops new
-  readings. Its reports stand, and its height can still be corrected.
-- **Is a report reissued after a merge of two entries with the same height?** No, since every height
-  in it is still true. It goes on naming the old entry, which points to the surviving one.
-- **Has a building crossed the flood level if no report on it was ever signed?** No. A crossing is a
-  replacement, signed or not, that puts the floor on the other side from the report that it replaces.
-- **What if the town moves to another zero level?** A building keeps the one that it was entered
-  with, and nothing converts between them, so it has to be entered and measured again.
 
 ## Rules that must always hold
 1. A signed report never changes, and is never deleted.
 2. A signed report is superseded by at most one replacement.
 3. No report goes out of date unnoticed: when a height behind it changes, a draft is recomputed, and
    a signed report gets a replacement, at the same moment.
-4. The surveyor signs only the figures that they saw, and nobody else signs.
+4. Only a surveyor's token signs, and it signs only the figures that the surveyor saw.
 5. Heights are exact in whole millimeters: a floor is its marker's height plus the reading.
 6. Heights from different zero levels are never mixed, by a merge or in a report.
 7. A marker can't be deleted while any reading depends on it.
@@ -40,12 +26,21 @@ Each has the answer that the program gives today.
 - Names have up to 200 characters, and addresses and reasons 500. None can be edited.
 - Datums' names are unique, ignoring case and the spaces around them. "NAVD 88" and "NAVD88" are two
   datums, and a datum can't be deleted. Markers' names and buildings' addresses needn't be unique.
+- A floor that's exactly at the flood level isn't `below` it.
+- A building has one floor, and its newest reading gives that floor's height. A wing with a floor of
+  its own is entered as another building.
+- A building keeps the zero level that it was entered with, and nothing converts between them. If
+  the town moves to another, the building has to be entered and measured again.
 - The newest reading is the one that was entered last. It replaces a signed report even if it gives
   the same floor.
 - A building has at most one draft. A draft replacement is withdrawn if its signed report becomes
   true again, and one that's prepared after that has a new id.
 - In a merge, the survivor keeps its height and whether it's retired, and the duplicate takes both.
   The duplicate's old height stays in its history.
+- A merge of two entries with the same height reissues no report. A signed report goes on naming the
+  old entry, which points to the surviving one.
+- Retiring a marker only stops new readings. Its readings and reports stand, and its height can
+  still be corrected.
 - A merged entry can be read, but not measured from, corrected, merged, retired or deleted.
 - Merging and retiring can't be undone. A marker that was retired by mistake can be merged into a
   new entry.
@@ -53,9 +48,11 @@ Each has the answer that the program gives today.
   prevent that, as its own do.
 - A reading can be deleted unless a signed report rests on it, and a building unless it has readings.
 - `?marker_id` finds a reading by the entry that the crew named, and a report by the one that it names.
+- A crossing is a replacement, signed or not, that puts the floor on the other side from the report
+  that it replaces. So a building with no signed report hasn't crossed the flood level.
 - A building is in the list of crossings once, with its latest crossing.
 - Once a token has been revoked or replaced, nothing more is saved with it. A change that was still
   waiting for its turn gets 401.
 - An account's role never changes. Someone who takes on another role gets another account.
 - The admin's token manages accounts and reads markers, buildings and readings. It can't sign or see
-  reports.
+  reports. But the admin is trusted, since whoever hands out tokens can use a surveyor's.

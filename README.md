@@ -34,7 +34,11 @@ is 80 mm lower than was thought:
 
 ## Routes
 Every caller sends a bearer token. The admin's is ADMIN_TOKEN, and the admin gives each `surveyor`,
-`crew` member and `clerk` their own. A *datum* is a zero level, such as NAVD88.
+`crew` member and `clerk` their own. Only a surveyor's token signs. Whoever hands out tokens can use
+a surveyor's, so the admin has to be someone you trust. Direct write access to the database needs
+the same trust.
+
+A *datum* is a zero level, such as NAVD88.
 
 | Route | Who | Body, or filters |
 |-|-|-|
