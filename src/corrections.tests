@@ -1,7 +1,7 @@
 import keys
 import tasks
 import server/scenarios
-import ./scenes { redrafted, refusal, test_keys, with_practice }
+import ./scenes { Practice, redrafted, refusal, test_keys, with_practice }
 
 with scenarios
 with Keys, keys.KeyChecks = test_keys()
@@ -90,7 +90,7 @@ test "whatever fails, a correction is saved with its replacement, and a retry do
     building = practice.survey(marker, 250)
     _ = practice.issue(building)
     surveyor = practice.surveyor.with_header("idempotency-key", "k")
-    retrying = scenes.Practice { ..copy practice, surveyor }
+    retrying = Practice { ..copy practice, surveyor }
 
     _ = simulate(() => retrying.correct(marker, 2900))
     height = practice.crew.get("/markers/{marker}").int_at("height_mm")
@@ -217,5 +217,70 @@ test "a retired marker takes no readings, but its reports stand and can be corre
     expect practice.status_of(signed) == "current"
     expect redrafted(practice.correct(marker, 2900)) == [1, 0, 0]
     expect practice.sign(practice.newest_report(building)).status() == 200
+  })
+}
+
+// Returns one field of each item in a list.
+fn Practice.column(self, path: Str, field: Str) -> List<Text> {
+  list = @clerk.get(path)
+  List.filled_by(list.int_at("items.size"), i => list.text_at("items.{i}.{field}"))
+}
+
+// Markers 1, 2 and 3 each have a signed report, on the building with the same id. Then 1 is merged
+// into 2, which is corrected.
+fn with_corrected_merge(scene: fn(Practice)) {
+  with_practice(practice => {
+    for _ in 0..3 {
+      _ = practice.issue(practice.survey(practice.add_marker(3000), 250))
+    }
+
+    expect redrafted(practice.merge(1, into: 2)) == [0, 0, 0]
+    expect redrafted(practice.correct(2, 2920)) == [2, 0, 0]
+    scene(practice)
+  })
+}
+
+test "a search by either of a marker's entries finds every report to reissue" {
+  with_corrected_merge(practice => {
+    for entry in [2, 1] {
+      to_reissue = "/reports?status=must_reissue&marker_id={entry}"
+      expect practice.column(to_reissue, "building_id") == ["1", "2"]
+      expect practice.column(to_reissue, "marker_id") == ["1", "2"]
+
+      drafts = "/reports?status=draft&marker_id={entry}"
+      expect practice.column(drafts, "marker_id") == ["2", "2"]
+      expect practice.column(drafts, "floor_mm") == ["3170", "3170"]
+      expect practice.column(drafts, "side") == ["below", "below"]
+    }
+
+    expect practice.column("/reports?marker_id=3", "building_id") == ["3"]
+    expect practice.column("/reports?marker_id=3", "status") == ["current"]
+    expect practice.column("/reports?marker_id=9", "id") == []
+
+    expect redrafted(practice.merge(2, into: 3)) == [0, 0, 2]
+    for entry in 1..=3 {
+      reports = "/reports?marker_id={entry}"
+      expect practice.column(reports, "marker_id") == ["1", "2", "3"]
+      expect practice.column(reports, "status") == ["current", "current", "current"]
+    }
+  })
+}
+
+test "a search by either of a marker's entries finds the readings from both" {
+  with_corrected_merge(practice => {
+    for entry in [2, 1] {
+      readings = "/readings?marker_id={entry}"
+      expect practice.column(readings, "marker_id") == ["1", "2"]
+      expect practice.column("{readings}&building_id=1", "id") == ["1"]
+
+      first = practice.clerk.get("{readings}&limit=1")
+      expect (first.int_at("items.size"), first.int_at("items.0.id")) == (1, 1)
+      second = practice.clerk.get("{readings}&limit=1&after={first.text_at("next")}")
+      expect (second.int_at("items.size"), second.int_at("items.0.id")) == (1, 2)
+      expect not second.body.contains(`"next":"`)
+    }
+
+    unknown = practice.clerk.get("/readings?marker_id=9")
+    expect (unknown.status(), unknown.int_at("items.size")) == (200, 0)
   })
 }
