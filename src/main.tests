@@ -3,7 +3,7 @@ import json
 import keys
 import random
 import server/scenarios { Reply }
-import ./model { Action, Model }
+import ./model { Action, Model, foreign_entry }
 import ./scenes { Practice, redrafted, refusal, test_keys, with_practice }
 
 with scenarios
@@ -68,12 +68,37 @@ fn compare_histories_and_filters(practice: Practice, register: Model) {
   for marker in register.listed_markers() {
     id = marker.id
     expect_list(practice, "/markers/{id}/history", register.history(id - 1))
-    expect_list(practice, "/reports?marker_id={id}", reports.filter(row => row.marker_id == id))
-    expect_list(practice, "/readings?marker_id={id}", readings.filter(row => row.marker_id == id))
+    ids = register.entry_ids(id)
+    expect_list(practice, "/reports?marker_id={id}", reports.filter(row => ids.has(row.marker_id)))
+    expect_list(
+      practice,
+      "/readings?marker_id={id}",
+      readings.filter(row => ids.has(row.marker_id)),
+    )
   }
 
   for status in ["draft", "current", "must_reissue", "superseded"] {
     expect_list(practice, "/reports?status={status}", reports.filter(row => row.status == status))
+  }
+}
+
+fn listed_ids(practice: Practice, path: Str) -> List<Int> {
+  list = practice.clerk.get(path)
+  List.filled_by(list.int_at("items.size"), i => list.int_at("items.{i}.id"))
+}
+
+// The model could share a mistake with the server, so this goes by the server's replies alone.
+fn expect_no_harm(practice: Practice, action: Action, take_action: fn()) {
+  match action {
+    // A search for the corrected marker finds each report that the correction made untrue.
+    :correct(entry, _) => {
+      to_reissue = "/reports?status=must_reissue"
+      before = listed_ids(practice, to_reissue)
+      take_action()
+      found = listed_ids(practice, "{to_reissue}&marker_id={entry + 1}")
+      expect listed_ids(practice, to_reissue).all(id => before.has(id) or found.has(id))
+    }
+    else => take_action()
   }
 }
 
@@ -87,7 +112,7 @@ fn compare_with_model(actions: [Action]) {
     opening: List<Action> = [:measure(0, 0, 1), :measure(1, 1, -1), :look_and_sign(0), :look(1)]
     var register = Model()
     for action in opening + actions {
-      take_step(practice, edit register, action)
+      expect_no_harm(practice, action, () => take_step(practice, edit register, action))
       compare_lists(practice, register)
     }
 
@@ -168,6 +193,26 @@ test "the server agrees with the model when only one of two merged entries is re
     :retire(survivor),
     :merge(survivor, 2),
     :measure(2, 2, 0),
+  ])
+}
+
+test "the server agrees with the model through two merges, in any order" {
+  (a, b, c) = each((0, 1, 2), (1, 0, 2), (2, 1, 0))
+  (duplicate, survivor) = each((b, c), (c, b))
+  compare_with_model([
+    // Each entry has a current report at the same height, so the first merge reissues nothing.
+    :measure(2, 2, 0),
+    :correct(0, 0),
+    :correct(2, 0),
+    :look_and_sign(0),
+    :look_and_sign(1),
+    :look_and_sign(2),
+    :merge(a, b),
+    :correct(b, 1),
+    :look_and_sign(a),
+    :correct(foreign_entry, 1),
+    :merge(duplicate, survivor),
+    :correct(survivor, -1),
   ])
 }
 

@@ -7,7 +7,7 @@ import json { Json }
 pub type Entry = Int where 0 <= it <= 3
 pub type House = Int where 0 <= it <= 2
 pub type Height = Int where -1 <= it <= 1
-const foreign_entry = 3
+pub const foreign_entry = 3
 
 // How many readings have been entered since this one.
 pub type Age = Int where 0 <= it <= 4
@@ -237,6 +237,11 @@ pub fn Model.listed_markers(self) -> List<ListedMarker> {
       merged_into: if survivor == entry { none } else { survivor + 1 },
     }
   })
+}
+
+// Returns the ids of all the entries of the marker that has this id.
+pub fn Model.entry_ids(self, id: Int) -> List<Int> {
+  rows(@markers.size).filter(entry => @survivor(entry) == @survivor(id - 1)).map(entry => entry + 1)
 }
 
 pub data ListedChange is Json { kind: Text, from_mm: Int, to_mm: Int, merged_into: Int? }
