@@ -2,10 +2,8 @@
 
 ## Open questions about the spec
 Each has the answer that the program gives today.
-- **Should a search by marker include the entries that were merged into it?** It doesn't. So
-  `/reports?status=must_reissue&marker_id=2` leaves out a report that names an entry merged into 2,
-  even when it's 2's correction that made it untrue. The list without `marker_id` has them all.
-  Readings and history are kept by entry too, so a merge shows only in the duplicate's history.
+- **Should a marker's history include the entries that were merged into it?** It doesn't, so a merge
+  shows only in the duplicate's history.
 - **Is a retired marker still retired once it's merged into a live entry?** No, the survivor decides,
   so crews can measure from it again. The alternative is to retire both, or to refuse the merge.
 
@@ -20,6 +18,8 @@ Each has the answer that the program gives today.
 7. A marker can't be deleted while any reading depends on it.
 8. A marker's history has every correction, merge and retirement. It's never rewritten, and is
    deleted only with the marker.
+9. Every report that a correction makes untrue is found by searching for the corrected marker. A
+   search never finds another marker's reports or readings.
 
 ## Other rules
 - A height or a reading is within 10 km of zero, and one with a fraction of a millimeter is refused.
@@ -47,7 +47,6 @@ Each has the answer that the program gives today.
 - Deleting a marker deletes its history and the entries that were merged into it. Their readings
   prevent that, as its own do.
 - A reading can be deleted unless a signed report rests on it, and a building unless it has readings.
-- `?marker_id` finds a reading by the entry that the crew named, and a report by the one that it names.
 - A crossing is a replacement, signed or not, that puts the floor on the other side from the report
   that it replaces. So a building with no signed report hasn't crossed the flood level.
 - A building is in the list of crossings once, with its latest crossing.

@@ -72,6 +72,8 @@ A *datum* is a zero level, such as NAVD88.
 - A report's `status` is `draft`, and once it's signed, `current`, `must_reissue` (its replacement
   is a draft) or `superseded` (its replacement is signed). Only `status` and `replacement_id`, which
   come from the replacement, differ when a signed report is read again.
+- Merged entries are one marker. `?marker_id` takes any of them, and finds the readings or reports
+  of them all. Each still shows the entry that it names. An unknown id finds nothing.
 - A list is `{"items": […], "next": …}`, with up to 200 items. Pass `next` as `?after` for more.
 - A filter that a route doesn't have is ignored.
 - A refusal is `{"error": …}`. One that the register makes also has a `code`, such as a 409 with

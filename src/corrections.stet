@@ -49,7 +49,7 @@ data Correction is Json { height_mm: Millimeters, reason: Line }
 
 fn correct(surveyor: Surveyor, edit tx: Tx, id: Id<Markers>, correction: Correction) -> Outcome {
   marker = markers.find_unmerged(edit tx, id)
-  entries = markers.entries_of(edit tx, id)
+  entries = markers.entries_of(edit tx, id.value)
   tx.execute("""
     update {access.edit_markers(surveyor)} set height_mm = {correction.height_mm}
     where id = any({entries})
@@ -75,7 +75,7 @@ fn merge(surveyor: Surveyor, edit tx: Tx, id: Id<Markers>, request: Merge) -> Ou
   survivor = markers.find_unmerged(edit tx, request.into)
   require_mergeable(duplicate, survivor)
 
-  entries = markers.entries_of(edit tx, id)
+  entries = markers.entries_of(edit tx, id.value)
   tx.execute("""
     update {access.edit_markers(surveyor)}
     set merged_into = {survivor.id}, height_mm = {survivor.height_mm},

@@ -47,9 +47,16 @@ pub fn find_unmerged(edit tx: Tx, id: Id<Markers>) -> Marker {
   marker
 }
 
-// Returns the ids of a surviving entry and of those that were merged into it.
-pub fn entries_of(edit tx: Tx, id: Id<Markers>) -> List<Int> {
-  tx.all<Int>("select id from {access.markers()} where survivor_id = {id}")
+// Returns the ids of all of a marker's entries, given any one of them. An unknown id has none.
+//
+// To page by these, write `marker_id in ({entries})`. Postgres then sees how many rows they have,
+// where a join or a subquery would have it sort all of a large marker's rows for every page.
+pub fn entries_of(edit tx: Tx, id: Int) -> List<Int> {
+  tx.all<Int>("""
+    select entry.id from {access.markers()} named
+    join {access.markers()} entry on entry.survivor_id = named.survivor_id
+    where named.id = {id}
+    """)
 }
 
 data Filter is http.Query { datum_id: Int? = none }
@@ -75,7 +82,7 @@ fn add_marker(surveyor: Surveyor, edit tx: Tx, new: NewMarker) -> Created<Marker
 // The entries that were merged into the marker go with it, so their readings hold it too.
 fn delete_marker(surveyor: Surveyor, edit tx: Tx, id: Id<Markers>) {
   marker = find_unmerged(edit tx, id)
-  entries = entries_of(edit tx, marker.id)
+  entries = entries_of(edit tx, marker.id.value)
   reading =
     tx.one<Int>("select id from {access.readings()} where marker_id = any({entries}) limit 1")
   if reading is not none {

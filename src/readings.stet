@@ -16,7 +16,7 @@ import ./markers
 import ./paging { Paging }
 
 pub fn add_routes(edit router: http.Router<Who>) {
-  router.read("GET /readings", list_readings)
+  router.query("GET /readings", list_readings)
   router.query("GET /readings/:id", show_reading)
   router.change("POST /readings", add_reading)
   router.change("DELETE /readings/:id", delete_reading)
@@ -37,11 +37,14 @@ fn find(edit tx: Tx, id: Id<Readings>) -> Reading {
 
 data Filter is http.Query { building_id: Int? = none, marker_id: Int? = none }
 
-fn list_readings(_: SignedIn<Who>, filter: Filter, paging: Paging) -> Page<Reading> {
+fn list_readings(_: SignedIn<Who>, edit tx: Tx, filter: Filter, paging: Paging) -> Page<Reading> {
   var rows = access.readings()
   if filter.building_id is some(id) { rows = rows.where("building_id = {id}") }
-  if filter.marker_id is some(id) { rows = rows.where("marker_id = {id}") }
-  db.page<Reading>(rows, "id", paging.page())
+  if filter.marker_id is some(id) {
+    rows = rows.where("marker_id in ({markers.entries_of(edit tx, id)})")
+  }
+
+  tx.page<Reading>(rows, "id", paging.page())
 }
 
 fn show_reading(_: SignedIn<Who>, edit tx: Tx, id: Id<Readings>) -> Reading { find(edit tx, id) }

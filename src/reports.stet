@@ -8,10 +8,11 @@ import server/row_ids { Id }
 import server/verbs { Verbs }
 import ./access { Office, Reports, Surveyor, Who }
 import ./heights { Side }
+import ./markers
 import ./paging { Paging }
 
 pub fn add_routes(edit router: http.Router<Who>) {
-  router.read("GET /reports", list_reports)
+  router.query("GET /reports", list_reports)
   router.query("GET /reports/:id", show_report)
   router.change("POST /reports/:id/sign", sign)
 }
@@ -77,12 +78,15 @@ data Filter is http.Query {
   status: Status? = none,
 }
 
-fn list_reports(office: Office, filter: Filter, paging: Paging) -> Page<Report> {
+fn list_reports(office: Office, edit tx: Tx, filter: Filter, paging: Paging) -> Page<Report> {
   var rows = all_reports(office)
   if filter.building_id is some(id) { rows = rows.where("building_id = {id}") }
-  if filter.marker_id is some(id) { rows = rows.where("marker_id = {id}") }
+  if filter.marker_id is some(id) {
+    rows = rows.where("marker_id in ({markers.entries_of(edit tx, id)})")
+  }
+
   if filter.status is some(status) { rows = rows.where("status = {status}") }
-  db.page<Report>(rows, "id", paging.page())
+  tx.page<Report>(rows, "id", paging.page())
 }
 
 fn show_report(office: Office, edit tx: Tx, id: Id<Reports>) -> Report { find(edit tx, office, id) }
