@@ -284,3 +284,33 @@ test "a search by either of a marker's entries finds the readings from both" {
     expect (unknown.status(), unknown.int_at("items.size")) == (200, 0)
   })
 }
+
+// Returns each line of a marker's history, as in "1 corrected 3000 2920".
+fn Practice.history(self, marker: Int) -> List<Text> {
+  list = @crew.get("/markers/{marker}/history")
+  List.filled_by(list.int_at("items.size"), i => {
+    ["marker_id", "kind", "from_mm", "to_mm"]
+      .map(field => list.text_at("items.{i}.{field}"))
+      .join(" ")
+  })
+}
+
+test "a marker's history has the lines of all its entries, whichever is named" {
+  with_corrected_merge(practice => {
+    lines: List<Text> = ["1 merged 3000 3000", "2 corrected 3000 2920"]
+    for entry in [2, 1] { expect practice.history(entry) == lines }
+    expect practice.history(3) == []
+
+    expect practice.merge(2, into: 3).status() == 200
+    for entry in 1..=3 {
+      expect practice.history(entry) == lines + ["2 merged 2920 3000"]
+
+      path = "/markers/{entry}/history?limit=2"
+      expect practice.column(path, "id") == ["1", "2"]
+      next = practice.clerk.get(path).text_at("next")
+      expect practice.column("{path}&after={next}", "merged_into") == ["3"]
+    }
+
+    expect refusal(practice.crew.get("/markers/9/history")) == "404 no_such_marker"
+  })
+}
