@@ -67,8 +67,9 @@ fn compare_histories_and_filters(practice: Practice, register: Model) {
   (reports, readings) = (register.reports(), register.listed_readings())
   for marker in register.listed_markers() {
     id = marker.id
-    expect_list(practice, "/markers/{id}/history", register.history(id - 1))
     ids = register.entry_ids(id)
+    history = register.listed_changes().filter(line => ids.has(line.marker_id))
+    expect_list(practice, "/markers/{id}/history", history)
     expect_list(practice, "/reports?marker_id={id}", reports.filter(row => ids.has(row.marker_id)))
     expect_list(
       practice,

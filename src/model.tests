@@ -26,13 +26,7 @@ pub type Action =
   | delete_reading(Age)
   | delete_building(House)
 
-data Marker {
-  height: Int,
-  into: Int? = none,
-  is_retired: Bool = false,
-  is_deleted: Bool = false,
-  history: List<ListedChange> = [],
-}
+data Marker { height: Int, into: Int? = none, is_retired: Bool = false, is_deleted: Bool = false }
 
 data Reading { house: Int, entry: Int, rise: Int, is_deleted: Bool = false }
 data Figures { reading: Int, entry: Int, height: Int, rise: Int, flood: Int }
@@ -50,6 +44,7 @@ pub type Model {
   markers: List<Marker>,
   buildings: List<Building>,
   readings: List<Reading> = [],
+  changes: List<ListedChange> = [],
   report_ids: Set<Int> = Set(),
 }
 
@@ -167,8 +162,8 @@ pub fn Model.apply(edit self, action: Action) {
 }
 
 fn Model.record(edit self, entry: Int, kind: Str, to_mm: Int, merged_into: Int? = none) {
-  edit marker = @markers[entry]
-  marker.history.push(ListedChange { kind, from_mm: marker.height, to_mm, merged_into })
+  from_mm = @markers[entry].height
+  @changes.push(ListedChange { marker_id: entry + 1, kind, from_mm, to_mm, merged_into })
 }
 
 // Returns the figures of the building's newest reading, unless a signed report already has them.
@@ -244,9 +239,15 @@ pub fn Model.entry_ids(self, id: Int) -> List<Int> {
   rows(@markers.size).filter(entry => @survivor(entry) == @survivor(id - 1)).map(entry => entry + 1)
 }
 
-pub data ListedChange is Json { kind: Text, from_mm: Int, to_mm: Int, merged_into: Int? }
+pub data ListedChange is Json {
+  marker_id: Int,
+  kind: Text,
+  from_mm: Int,
+  to_mm: Int,
+  merged_into: Int?,
+}
 
-pub fn Model.history(self, entry: Int) -> List<ListedChange> { @markers[entry].history }
+pub fn Model.listed_changes(self) -> List<ListedChange> { @changes }
 
 pub data ListedBuilding is Json { id: Int, flood_mm: Int }
 
