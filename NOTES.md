@@ -2,8 +2,6 @@
 
 ## Open questions about the spec
 Each has the answer that the program gives today.
-- **Should a marker's history include the entries that were merged into it?** It doesn't, so a merge
-  shows only in the duplicate's history.
 - **Is a retired marker still retired once it's merged into a live entry?** No, the survivor decides,
   so crews can measure from it again. The alternative is to retire both, or to refuse the merge.
 
@@ -16,10 +14,10 @@ Each has the answer that the program gives today.
 5. Heights are exact in whole millimeters: a floor is its marker's height plus the reading.
 6. Heights from different zero levels are never mixed, by a merge or in a report.
 7. A marker can't be deleted while any reading depends on it.
-8. A marker's history has every correction, merge and retirement. It's never rewritten, and is
-   deleted only with the marker.
+8. A marker's history has every correction, merge and retirement of each of its entries. It's never
+   rewritten, and is deleted only with the marker.
 9. Every report that a correction makes untrue is found by searching for the corrected marker. A
-   search never finds another marker's reports or readings.
+   search never finds another marker's reports, readings or history.
 
 ## Other rules
 - A height or a reading is within 10 km of zero, and one with a fraction of a millimeter is refused.
@@ -36,7 +34,7 @@ Each has the answer that the program gives today.
 - A building has at most one draft. A draft replacement is withdrawn if its signed report becomes
   true again, and one that's prepared after that has a new id.
 - In a merge, the survivor keeps its height and whether it's retired, and the duplicate takes both.
-  The duplicate's old height stays in its history.
+  The duplicate's old height stays in the history.
 - A merge of two entries with the same height reissues no report. A signed report goes on naming the
   old entry, which points to the surviving one.
 - Retiring a marker only stops new readings. Its readings and reports stand, and its height can

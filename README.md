@@ -74,6 +74,8 @@ A *datum* is a zero level, such as NAVD88.
   come from the replacement, differ when a signed report is read again.
 - Merged entries are one marker. `?marker_id` takes any of them, and finds the readings or reports
   of them all. Each still shows the entry that it names. An unknown id finds nothing.
+- A history has the lines of all the marker's entries, oldest first, whichever entry is named. A
+  line's `marker_id` is the entry that it was made on.
 - A list is `{"items": […], "next": …}`, with up to 200 items. Pass `next` as `?after` for more.
 - A filter that a route doesn't have is ignored.
 - A refusal is `{"error": …}`. One that the register makes also has a `code`, such as a 409 with

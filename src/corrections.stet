@@ -37,9 +37,12 @@ data Change is Json, Row {
 
 data Entry is Json, Row { id: Int, change: format.Flat<Change>, made_at: Moment }
 
+// Changes take turns, so ids are in the order that they were made. `made_at` is from before the
+// wait.
 fn list_history(_: SignedIn<Who>, edit tx: Tx, id: Id<Markers>, paging: Paging) -> Page<Entry> {
   marker = markers.find(edit tx, id)
-  tx.page<Entry>(access.history().where("marker_id = {marker.id}"), "id", paging.page())
+  entries = markers.entries_of(edit tx, marker.id.value)
+  tx.page<Entry>(access.history().where("marker_id in ({entries})"), "id", paging.page())
 }
 
 // The marker as it now is, and what that did to the drafts.
