@@ -314,3 +314,56 @@ test "a marker's history has the lines of all its entries, whichever is named" {
     expect refusal(practice.crew.get("/markers/9/history")) == "404 no_such_marker"
   })
 }
+
+fn Practice.is_retired(self, marker: Int) -> Bool {
+  @crew.get("/markers/{marker}").json_at("is_retired") == "true"
+}
+
+test "a retired entry is merged into a live one only if the surveyor asks to reinstate it" {
+  with_practice(practice => {
+    (retired, live) = (practice.add_marker(3000), practice.add_marker(2900))
+    building = practice.survey(retired, 250)
+    signed = practice.issue(building)
+    before = practice.retire(retired).json_at("marker")
+
+    for reply in [practice.merge(retired, live), practice.merge(retired, live, reinstate: false)] {
+      expect reply.status() == 409 and reply.text_at("code") == "marker_retired"
+      expect reply.contains("Retire the survivor first") and reply.contains(`"reinstate": true`)
+    }
+
+    expect practice.crew.get("/markers/{retired}").body == before
+    expect practice.status_of(signed) == "current"
+    expect practice.history(live) == []
+
+    expect redrafted(practice.merge(retired, into: live, reinstate: true)) == [1, 0, 0]
+    draft = practice.newest_report(building)
+    expect (draft.int_at("floor_mm"), draft.text_at("side")) == (3150, "below")
+    expect not practice.is_retired(retired) and not practice.is_retired(live)
+    expect practice.measure(building, live, 250).status() == 201
+    expect practice.history(live) == ["1 retired 3000 3000", "1 merged 3000 2900"]
+  })
+}
+
+test "a merge into a retired entry leaves both retired, whatever it asks" {
+  with_practice(practice => {
+    (live, retired) = (practice.add_marker(3000), practice.add_marker(3000))
+    _ = practice.retire(retired)
+    expect practice.merge(live, into: retired, reinstate: true).status() == 200
+    expect practice.is_retired(live) and practice.is_retired(retired)
+    expect refusal(practice.measure(practice.add_building(0), retired, 1)) == "409 marker_retired"
+
+    other = practice.add_marker(3000)
+    _ = practice.retire(other)
+    expect practice.merge(retired, into: other).status() == 200
+    expect [live, retired, other].all(entry => practice.is_retired(entry))
+  })
+}
+
+test "a retired entry on another zero level is refused for that" {
+  with_practice(practice => {
+    (retired, foreign) = (practice.add_marker(3000), practice.on_other_datum().add_marker(3000))
+    _ = practice.retire(retired)
+    expect refusal(practice.merge(retired, foreign)) == "409 different_datums"
+    expect refusal(practice.merge(retired, foreign, reinstate: true)) == "409 different_datums"
+  })
+}

@@ -92,9 +92,11 @@ pub fn Practice.correct(self, marker: Int, height_mm: Int) -> Reply {
   @surveyor.post("/markers/{marker}/correct", body)
 }
 
-pub fn Practice.merge(self, duplicate: Int, into: Int) -> Reply {
-  body = json.object().put("into", into).put("reason", "one brass disk").finish()
-  @surveyor.post("/markers/{duplicate}/merge", body)
+// The request has no `reinstate` unless one is given.
+pub fn Practice.merge(self, duplicate: Int, into: Int, reinstate: Bool? = none) -> Reply {
+  var body = json.object().put("into", into).put("reason", "one brass disk")
+  if reinstate is some(is_asked) { body = body.put("reinstate", is_asked) }
+  @surveyor.post("/markers/{duplicate}/merge", body.finish())
 }
 
 pub fn Practice.retire(self, marker: Int) -> Reply {
