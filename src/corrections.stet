@@ -69,11 +69,22 @@ fn correct(surveyor: Surveyor, edit tx: Tx, id: Id<Markers>, correction: Correct
   Outcome { marker: markers.find(edit tx, id), drafts: redraft(edit tx, entries) }
 }
 
-data Merge is Json { into: Id<Markers>, reason: Line }
+data Merge is Json { into: Id<Markers>, reason: Line, reinstate: Bool = false }
 
 // The path names the duplicate. The survivor is left as it is, so its height is the one that
 // counts.
 fn merge(surveyor: Surveyor, edit tx: Tx, id: Id<Markers>, request: Merge) -> Outcome {
+  // No retired marker comes back into use unless the surveyor has asked for that.
+  claim before access.edit_markers(_) {
+    any markers.find(_, duplicate_id) returned merged {
+      any markers.find(_, survivor_id) returned surviving {
+        duplicate_id == id
+          and survivor_id == request.into
+          and (if merged.is_retired { surviving.is_retired or request.reinstate })
+      }
+    }
+  }
+
   duplicate = markers.find_unmerged(edit tx, id)
   survivor = markers.find_unmerged(edit tx, request.into)
   require_mergeable(duplicate, survivor)

@@ -3,7 +3,7 @@ import json
 import keys
 import random
 import server/scenarios { Reply }
-import ./model { Action, Model, foreign_entry }
+import ./model { Action, ListedMarker, Model, foreign_entry }
 import ./scenes { Practice, redrafted, refusal, test_keys, with_practice }
 
 with scenarios
@@ -20,6 +20,7 @@ fn send(practice: Practice, register: Model, action: Action) -> Reply? {
     }
     :correct(entry, height) => practice.correct(entry + 1, height)
     :merge(a, b) => practice.merge(a + 1, into: b + 1)
+    :merge_and_reinstate(a, b) => practice.merge(a + 1, into: b + 1, reinstate: true)
     :retire(entry) => practice.retire(entry + 1)
     :delete_marker(entry) => practice.surveyor.delete("/markers/{entry + 1}")
     :set_flood_level(house, flood) => practice.set_flood_level(house + 1, flood)
@@ -45,7 +46,11 @@ fn take_step(practice: Practice, edit register: Model, action: Action) {
 
   register.apply(action)
   counts = register.redraft(house => practice.newest_report(house + 1).int_at("id"))
-  if action is :correct(_, _) | :merge(_, _) | :retire(_) | :set_flood_level(_, _) {
+  if action is :correct(_, _)
+      | :merge(_, _)
+      | :merge_and_reinstate(_, _)
+      | :retire(_)
+      | :set_flood_level(_, _) {
     expect redrafted(reply) == counts
   }
 }
@@ -88,8 +93,13 @@ fn listed_ids(practice: Practice, path: Str) -> List<Int> {
   List.filled_by(list.int_at("items.size"), i => list.int_at("items.{i}.id"))
 }
 
+fn listed_markers(practice: Practice) -> List<ListedMarker> {
+  json.decode<List<ListedMarker>>(practice.clerk.get("/markers").json_at("items"))
+}
+
 // The model could share a mistake with the server, so this goes by the server's replies alone.
 fn expect_no_harm(practice: Practice, action: Action, take_action: fn()) {
+  retired = listed_markers(practice).filter(entry => entry.is_retired)
   match action {
     // A search for the corrected marker finds each report that the correction made untrue.
     :correct(entry, _) => {
@@ -100,6 +110,13 @@ fn expect_no_harm(practice: Practice, action: Action, take_action: fn()) {
       expect listed_ids(practice, to_reissue).all(id => before.has(id) or found.has(id))
     }
     else => take_action()
+  }
+
+  // An entry only comes back into use when the surveyor asks to reinstate its marker.
+  for entry in listed_markers(practice).filter(entry => not entry.is_retired) {
+    was = retired.first_where(earlier => earlier.id == entry.id) else continue
+    expect action is :merge_and_reinstate(duplicate, _)
+      and duplicate + 1 == (was.merged_into else was.id)
   }
 }
 
@@ -190,9 +207,12 @@ test "the server agrees with the model when only one of two merged entries is re
   compare_with_model([
     :retire(0),
     :merge(duplicate, survivor),
+    :merge_and_reinstate(duplicate, survivor),
     :measure(2, survivor, 0),
     :retire(survivor),
     :merge(survivor, 2),
+    :measure(2, survivor, 0),
+    :merge_and_reinstate(survivor, 2),
     :measure(2, 2, 0),
   ])
 }
@@ -217,6 +237,21 @@ test "the server agrees with the model through two merges, in any order" {
   ])
 }
 
+test "the server agrees with the model on three entries, whichever are retired or reinstated" {
+  set_time_limit(5m)
+  var actions = List<Action>()
+  for entry in 0..3 {
+    if each(false, true) { actions.push(:retire(entry)) }
+  }
+
+  for entry in 0..2 {
+    actions.push(each(:merge(entry, entry + 1), :merge_and_reinstate(entry, entry + 1)))
+  }
+
+  for entry in 0..3 { actions.push(:measure(2, entry, 0)) }
+  compare_with_model(actions)
+}
+
 // Seldom picks what can't be undone, so that a long run isn't all refusals.
 fn pick_action(edit rng: random.Rng) -> Action {
   (house, entry, height) = (rng.below(3), rng.below(4), rng.between(-1, 1))
@@ -228,7 +263,8 @@ fn pick_action(edit rng: random.Rng) -> Action {
     20..=26 => :correct(entry, height)
     27..=29 => :set_flood_level(house, height)
     30..=34 => :delete_reading(rng.below(5))
-    35..=36 => :merge(entry, rng.below(4))
+    35 => :merge(entry, rng.below(4))
+    36 => :merge_and_reinstate(entry, rng.below(4))
     37 => :retire(entry)
     38 => :delete_marker(entry)
     else => :delete_building(house)

@@ -20,6 +20,7 @@ pub type Action =
   | look_and_sign(House)
   | correct(Entry, Height)
   | merge(Entry, Entry)
+  | merge_and_reinstate(Entry, Entry)
   | retire(Entry)
   | delete_marker(Entry)
   | set_flood_level(House, Height)
@@ -78,10 +79,9 @@ pub fn Model.refusal(self, action: Action) -> Str? {
       else refuse_if(entry == foreign_entry, "409 different_datums")
     :sign(house) | :look_and_sign(house) => @unless_signable(house)
     :correct(entry, _) => @unless_listed(entry)
-    :merge(a, b) => @unless_listed(a)
-      else @unless_listed(b)
-      else refuse_if(a == b, "409 same_marker")
-      else refuse_if([a, b].has(foreign_entry), "409 different_datums")
+    :merge(a, b) => @unless_mergeable(a, b)
+      else refuse_if(@markers[a].is_retired and not @markers[b].is_retired, "409 marker_retired")
+    :merge_and_reinstate(a, b) => @unless_mergeable(a, b)
     :retire(entry) =>
       @unless_listed(entry) else refuse_if(@markers[entry].is_retired, "409 marker_retired")
     :delete_marker(entry) => @unless_listed(entry) else refuse_if(
@@ -103,6 +103,13 @@ fn refuse_if(is_refused: Bool, refusal: Str) -> Str? {
 fn Model.unless_listed(self, entry: Int) -> Str? {
   refuse_if(@markers[@survivor(entry)].is_deleted, "404 no_such_marker")
     else refuse_if(@markers[entry].into is not none, "409 marker_merged")
+}
+
+fn Model.unless_mergeable(self, a: Int, b: Int) -> Str? {
+  @unless_listed(a)
+    else @unless_listed(b)
+    else refuse_if(a == b, "409 same_marker")
+    else refuse_if([a, b].has(foreign_entry), "409 different_datums")
 }
 
 fn Model.unless_standing(self, house: Int) -> Str? {
@@ -146,7 +153,7 @@ pub fn Model.apply(edit self, action: Action) {
       @record(entry, "corrected", height)
       @markers[entry].height = height
     }
-    :merge(a, b) => {
+    :merge(a, b) | :merge_and_reinstate(a, b) => {
       @record(a, "merged", @markers[b].height, merged_into: b + 1)
       @markers[a].into = b
     }
