@@ -1,9 +1,7 @@
 # Notes
 
 ## Open questions about the spec
-Each has the answer that the program gives today.
-- **Is a retired marker still retired once it's merged into a live entry?** No, the survivor decides,
-  so crews can measure from it again. The alternative is to retire both, or to refuse the merge.
+None.
 
 ## Rules that must always hold
 1. A signed report never changes, and is never deleted.
@@ -18,6 +16,7 @@ Each has the answer that the program gives today.
    rewritten, and is deleted only with the marker.
 9. Every report that a correction makes untrue is found by searching for the corrected marker. A
    search never finds another marker's reports, readings or history.
+10. A retired marker never takes a new reading unless the surveyor has asked to reinstate it.
 
 ## Other rules
 - A height or a reading is within 10 km of zero, and one with a fraction of a millimeter is refused.
@@ -40,8 +39,8 @@ Each has the answer that the program gives today.
 - Retiring a marker only stops new readings. Its readings and reports stand, and its height can
   still be corrected.
 - A merged entry can be read, but not measured from, corrected, merged, retired or deleted.
-- Merging and retiring can't be undone. A marker that was retired by mistake can be merged into a
-  new entry.
+- A merge can't be undone. A mistaken retirement is undone by merging the marker into a live entry,
+  with `"reinstate": true`.
 - Deleting a marker deletes its history and the entries that were merged into it. Their readings
   prevent that, as its own do.
 - A reading can be deleted unless a signed report rests on it, and a building unless it has readings.

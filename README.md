@@ -4,7 +4,7 @@ A surveyor's register of benchmarks and building elevation reports, as an HTTP s
 Crews enter how far each floor is above a marker, and the surveyor signs a report that compares the
 floor with the town's flood level. When a marker is corrected or merged, drafts are recomputed and
 signed reports get replacements, in the same transaction. Clerks list the reports to reissue, and
-the buildings that crossed the flood level. NOTES.md has the rules and the open questions.
+the buildings that crossed the flood level. NOTES.md has the rules.
 
 ## Running it
 It needs Postgres 14 or later. `stet build` writes the program to tmp/main.
@@ -51,7 +51,7 @@ A *datum* is a zero level, such as NAVD88.
 | `GET /markers` | all | `?datum_id` |
 | `GET /markers/:id`, `/markers/:id/history` | all | |
 | `POST /markers/:id/correct` | surveyor | `height_mm`, `reason` |
-| `POST /markers/:id/merge` | surveyor | `into` (the entry that survives), `reason` |
+| `POST /markers/:id/merge` | surveyor | `into` (the entry that survives), `reason`, and optionally `reinstate` |
 | `POST /markers/:id/retire` | surveyor | `reason` |
 | `DELETE /markers/:id` | surveyor | |
 | `POST /buildings` | surveyor, clerk | `address`, `datum_id`, `flood_mm` |
@@ -76,6 +76,9 @@ A *datum* is a zero level, such as NAVD88.
   of them all. Each still shows the entry that it names. An unknown id finds nothing.
 - A history has the lines of all the marker's entries, oldest first, whichever entry is named. A
   line's `marker_id` is the entry that it was made on.
+- Merging a retired entry into a live one gets a 409 with `marker_retired`, if nothing else refuses
+  it. Retire the survivor first, or send `"reinstate": true` to put the marker back into use. That
+  field does nothing in any other merge.
 - A list is `{"items": […], "next": …}`, with up to 200 items. Pass `next` as `?after` for more.
 - A filter that a route doesn't have is ignored.
 - A refusal is `{"error": …}`. One that the register makes also has a `code`, such as a 409 with

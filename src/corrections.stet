@@ -72,7 +72,7 @@ fn correct(surveyor: Surveyor, edit tx: Tx, id: Id<Markers>, correction: Correct
 data Merge is Json { into: Id<Markers>, reason: Line, reinstate: Bool = false }
 
 // The path names the duplicate. The survivor is left as it is, so its height is the one that
-// counts.
+// counts, and so is whether it's retired.
 fn merge(surveyor: Surveyor, edit tx: Tx, id: Id<Markers>, request: Merge) -> Outcome {
   // No retired marker comes back into use unless the surveyor has asked for that.
   claim before access.edit_markers(_) {
@@ -87,7 +87,7 @@ fn merge(surveyor: Surveyor, edit tx: Tx, id: Id<Markers>, request: Merge) -> Ou
 
   duplicate = markers.find_unmerged(edit tx, id)
   survivor = markers.find_unmerged(edit tx, request.into)
-  require_mergeable(duplicate, survivor)
+  require_mergeable(duplicate, survivor, request.reinstate)
 
   entries = markers.entries_of(edit tx, id.value)
   tx.execute("""
@@ -109,13 +109,20 @@ fn merge(surveyor: Surveyor, edit tx: Tx, id: Id<Markers>, request: Merge) -> Ou
   Outcome { marker: markers.find(edit tx, id), drafts: redraft(edit tx, entries) }
 }
 
-fn require_mergeable(duplicate: Marker, survivor: Marker) {
+fn require_mergeable(duplicate: Marker, survivor: Marker, may_reinstate: Bool) {
   if duplicate.id == survivor.id {
     fail error.conflict("A marker can't be merged into itself.", code: "same_marker")
   }
 
   if duplicate.datum_id != survivor.datum_id {
     fail error.conflict("Those are measured from different zero levels.", code: "different_datums")
+  }
+
+  if duplicate.is_retired and not survivor.is_retired and not may_reinstate {
+    fail error.conflict(
+      `That entry is retired. Either retire the survivor first, or send the merge with "reinstate": true.`,
+      code: "marker_retired",
+    )
   }
 }
 

@@ -328,7 +328,7 @@ test "a retired entry is merged into a live one only if the surveyor asks to rei
 
     for reply in [practice.merge(retired, live), practice.merge(retired, live, reinstate: false)] {
       expect reply.status() == 409 and reply.text_at("code") == "marker_retired"
-      expect reply.contains("Retire the survivor first") and reply.contains(`"reinstate": true`)
+      expect reply.contains("retire the survivor first") and reply.contains(`"reinstate": true`)
     }
 
     expect practice.crew.get("/markers/{retired}").body == before

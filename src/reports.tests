@@ -83,7 +83,7 @@ test "a signature, a line of history and a reading each name the account that ma
 
     _ = second.correct(marker, 2900)
     _ = second.retire(marker)
-    _ = second.merge(marker, into: first.add_marker(2900))
+    _ = second.merge(marker, into: first.add_marker(2900), reinstate: true)
     history = first.clerk.get("/markers/{marker}/history")
     for i, reason in ["leveled again", "lost to a storm", "one brass disk"] {
       expect (history.int_at("items.{i}.made_by"), history.text_at("items.{i}.reason"))
