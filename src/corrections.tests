@@ -367,3 +367,40 @@ test "a retired entry on another zero level is refused for that" {
     expect refusal(practice.merge(retired, foreign, reinstate: true)) == "409 different_datums"
   })
 }
+
+test "when an entry is retired and merged into a live one at once, only one of those happens" {
+  set_time_limit(2m)
+  delay = each(0ms, 200ms)
+  with_practice(practice => {
+    (duplicate, survivor) = (practice.add_marker(3000), practice.add_marker(3000))
+    replies = simulate(only: [], () => tasks.map_index(2, i => {
+      if i == 0 { return practice.merge(duplicate, into: survivor) }
+      scenarios.wait(delay)
+      practice.retire(duplicate)
+    }))
+
+    if practice.is_retired(duplicate) {
+      expect refusal(replies[0]) == "409 marker_retired" and replies[1].status() == 200
+    } else {
+      expect replies[0].status() == 200 and refusal(replies[1]) == "409 marker_merged"
+    }
+  })
+}
+
+// The merge moves the draft to the survivor, which wasn't one of the entries when the search began.
+test "a search that races a merge still finds the marker's draft" {
+  set_time_limit(5m)
+  delay = 100ms * each(0..20)
+  with_practice(practice => {
+    (duplicate, survivor) = (practice.add_marker(3000), practice.add_marker(3010))
+    _ = practice.survey(duplicate, 250)
+    scenarios.set_peer("sql", :slow(100ms))
+    replies = tasks.map_index(2, i => {
+      if i == 0 { return practice.merge(duplicate, into: survivor) }
+      scenarios.wait(delay)
+      practice.clerk.get("/reports?marker_id={duplicate}")
+    })
+
+    expect replies[0].status() == 200 and replies[1].int_at("items.size") == 1
+  })
+}

@@ -424,5 +424,15 @@ test "a register from before the rules on signatures and history goes on working
     expect redrafted(practice.correct(1, 2900)) == [0, 1, 0]
     expect practice.sign(practice.newest_report(1)).int_at("floor_mm") == 3150
     expect practice.status_of(1) == "superseded"
+
+    // Either entry of its merge finds what belongs to both.
+    for entry in [1, 2] {
+      paths = [
+        "/reports?marker_id={entry}",
+        "/readings?marker_id={entry}",
+        "/markers/{entry}/history",
+      ]
+      expect paths.map(path => practice.clerk.get(path).int_at("items.size")) == [2, 1, 3]
+    }
   })
 }

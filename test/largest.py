@@ -159,6 +159,37 @@ def correct_while_crews_work(surveyor):
     assert corrected["drafts"]["prepared"] == MOST_BUILDINGS
     drafts = every_item(surveyor, f"/reports?status=draft&marker_id={marker['id']}")
     assert {draft["marker_mm"] for draft in drafts} == {2900}
+    return marker
+
+
+def search_after_merging(surveyor, marker):
+    """A search by a merged marker finds all of its rows, about as quickly as a list of every row."""
+    def post(path, **body):
+        return call(surveyor, "POST", path, body)
+
+    def list_and_time(path):
+        began = time.monotonic()
+        return every_item(surveyor, path), time.monotonic() - began
+
+    survivor, *others = [
+        post("/markers", name="BM 2", datum_id=marker["datum_id"], height_mm=3000) for _ in range(20)]
+    issue_by_sql(survivor, 1000)
+    for entry in others:
+        post(f"/markers/{entry['id']}/merge", into=marker["id"], reason="x")
+    timed("merging", lambda: post(f"/markers/{marker['id']}/merge", into=survivor["id"], reason="x"))
+    corrected = post(f"/markers/{survivor['id']}/correct", height_mm=2900, reason="x")
+    assert corrected["drafts"]["prepared"] == MOST_BUILDINGS + 1000
+
+    for path in ["/reports?status=must_reissue", "/reports?limit=200", "/readings?limit=200"]:
+        everything, usual = list_and_time(path)
+        found, took = list_and_time(f"{path}&marker_id={others[0]['id']}")
+        print(f"{path}: {usual:.2f} s, and by marker {took:.2f} s", flush=True)
+        assert found == [row for row in everything if row["marker_id"] in (marker["id"], survivor["id"])]
+        assert len(found) >= MOST_BUILDINGS + 1000
+        assert took < 3 * usual + 2
+
+    history = call(surveyor, "GET", f"/markers/{others[0]['id']}/history")["items"]
+    assert [line["kind"] for line in history] == ["corrected"] + ["merged"] * 20 + ["corrected"]
 
 
 with open("server.log", "w") as log:
@@ -168,7 +199,7 @@ with open("server.log", "w") as log:
         wait_until_up()
         token = call(ADMIN, "POST", "/accounts", {"name": "Sue", "role": "surveyor"})["token"]
         run(token)
-        correct_while_crews_work(token)
+        search_after_merging(token, correct_while_crews_work(token))
     finally:
         server.terminate()
         server.wait()
