@@ -41,8 +41,8 @@ data Entry is Json, Row { id: Int, change: format.Flat<Change>, made_at: Moment 
 // wait.
 fn list_history(_: SignedIn<Who>, edit tx: Tx, id: Id<Markers>, paging: Paging) -> Page<Entry> {
   marker = markers.find(edit tx, id)
-  entries = markers.entries_of(edit tx, marker.id.value)
-  tx.page<Entry>(access.history().where("marker_id in ({entries})"), "id", paging.page())
+  lines = access.history().where("{markers.on_marker(edit tx, marker.id.value)}")
+  tx.page<Entry>(lines, "id", paging.page())
 }
 
 // The marker as it now is, and what that did to the drafts.

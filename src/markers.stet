@@ -48,15 +48,23 @@ pub fn find_unmerged(edit tx: Tx, id: Id<Markers>) -> Marker {
 }
 
 // Returns the ids of all of a marker's entries, given any one of them. An unknown id has none.
-//
-// To page by these, write `marker_id in ({entries})`. Postgres then sees how many rows they have,
-// where a join or a subquery would have it sort all of a large marker's rows for every page.
 pub fn entries_of(edit tx: Tx, id: Int) -> List<Int> {
   tx.all<Int>("""
     select entry.id from {access.markers()} named
     join {access.markers()} entry on entry.survivor_id = named.survivor_id
     where named.id = {id}
     """)
+}
+
+pub type OnMarker {}
+
+// Returns the condition that a row's `marker_id` is any entry of the marker. The ids are looked up
+// first, because a subquery has Postgres sort all of a large marker's rows for every page.
+pub fn on_marker(edit tx: Tx, id: Int) -> sql.Fragment<OnMarker> {
+  entries = entries_of(edit tx, id)
+
+  // Only with `=` does the index give a marker's rows in order.
+  if entries is [only] { "marker_id = {only}" } else { "marker_id = any({entries})" }
 }
 
 data Filter is http.Query { datum_id: Int? = none }

@@ -81,10 +81,7 @@ data Filter is http.Query {
 fn list_reports(office: Office, edit tx: Tx, filter: Filter, paging: Paging) -> Page<Report> {
   var rows = all_reports(office)
   if filter.building_id is some(id) { rows = rows.where("building_id = {id}") }
-  if filter.marker_id is some(id) {
-    rows = rows.where("marker_id in ({markers.entries_of(edit tx, id)})")
-  }
-
+  if filter.marker_id is some(id) { rows = rows.where("{markers.on_marker(edit tx, id)}") }
   if filter.status is some(status) { rows = rows.where("status = {status}") }
   tx.page<Report>(rows, "id", paging.page())
 }

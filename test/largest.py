@@ -111,6 +111,12 @@ def run(surveyor):
     assert [draft["marker_mm"] for draft in drafts] == [height] * BUILDINGS
 
 
+def run_sql(statements):
+    subprocess.run(
+        ["psql", "--quiet", "--set=ON_ERROR_STOP=1", os.environ["DATABASE_URL"]],
+        input=statements, text=True, check=True)
+
+
 def issue_by_sql(marker, count):
     """Adds buildings with a signed report each, which would take minutes over HTTP."""
     batch = f"""
@@ -125,9 +131,7 @@ def issue_by_sql(marker, count):
         analyze building, reading, report;
         """
     sign = f"update report set signed_by = 1, signed_at = now() where marker_id = {marker['id']};"
-    subprocess.run(
-        ["psql", "--quiet", "--set=ON_ERROR_STOP=1", os.environ["DATABASE_URL"]],
-        input=batch * (count // 1000) + sign, text=True, check=True)
+    run_sql(batch * (count // 1000) + sign)
 
 
 def correct_while_crews_work(surveyor):
@@ -190,6 +194,19 @@ def search_after_merging(surveyor, marker):
 
     history = call(surveyor, "GET", f"/markers/{others[0]['id']}/history")["items"]
     assert [line["kind"] for line in history] == ["corrected"] + ["merged"] * 20 + ["corrected"]
+
+    # That's more entries than a statement can have values. The rules would take 40 s to check them.
+    timed("entering 70000 entries", lambda: run_sql(f"""
+        alter table marker disable trigger user;
+        insert into marker (name, datum_id, height_mm, merged_into)
+        select 'x', {marker["datum_id"]}, 2900, {survivor["id"]} from generate_series(1, 70000);
+        alter table marker enable trigger user;
+        analyze marker;
+        """))
+    local.connection.close()
+    assert call(surveyor, "GET", f"/markers/{marker['id']}/history")["items"] == history
+    for path in ["/reports", "/readings"]:
+        assert len(call(surveyor, "GET", f"{path}?marker_id={marker['id']}")["items"]) == 200
 
 
 with open("server.log", "w") as log:
