@@ -82,7 +82,12 @@ fn list_reports(office: Office, edit tx: Tx, filter: Filter, paging: Paging) -> 
   var rows = all_reports(office)
   if filter.building_id is some(id) { rows = rows.where("building_id = {id}") }
   if filter.marker_id is some(id) { rows = rows.where("{markers.on_marker(edit tx, id)}") }
-  if filter.status is some(status) { rows = rows.where("status = {status}") }
+  if filter.status is some(status) {
+    // Postgres guesses that a bare `=` keeps 1 row in 200, and then sorts a whole marker's reports
+    // for each page. It guesses that a `case` keeps half, so it stops once the page is full.
+    rows = rows.where("case when status = {status} then true else false end")
+  }
+
   tx.page<Report>(rows, "id", paging.page())
 }
 
