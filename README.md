@@ -111,8 +111,12 @@ These hold for all inputs. No proof sees what a SQL statement does, so each stop
   have the role and their wait for a turn has succeeded. The statement that waits, finding a token's
   account and role, and that each route asks for the right kind of caller, are only tested.
 - `POST /readings` only tries to save a reading after finding its marker to be neither retired nor
-  merged (src/readings.stet). No other route can open the readings for writing. The statements that
+  merged (10, src/readings.stet). No other route can open the readings for writing. The statements that
   find the marker and save the reading are only tested.
+- A merge only tries to change a marker after finding both entries, and never when it found a
+  retired duplicate and a live survivor, unless the request has `"reinstate": true` (10,
+  src/corrections.stet). What its statements find and save, that other merges go through, and that
+  no other route reinstates a marker, are only tested.
 
 ### Checked by the database
 These are checked at each commit, whoever makes it (src/database.stet), and src/database.tests tries
@@ -133,18 +137,23 @@ to break them by plain SQL.
 
 The database can't tell who is at the keyboard, or what they saw. Someone who can write to it
 directly can still sign in a surveyor's name, delete a draft and reuse its id, or add a line of
-history with a made-up reason, author or first height. Whoever owns the tables can drop the rules.
+history with a made-up reason, author or first height. They can also merge a retired entry into a
+live one, since `reinstate` isn't stored. Whoever owns the tables can drop the rules.
 
 ### Only tested
 - **Against a plain model** (src/model.tests), on generated and hand-written runs of readings,
   signatures of fresh and stale drafts, corrections, merges, retirements, flood levels and
   deletions. It compares each refusal, the counts of drafts, the reports, crossings, markers,
   buildings and readings, and the markers' histories. This is also what shows that valid requests
-  are accepted, and that a draft names the surviving entry.
+  are accepted, that a draft names the surviving entry, and that a search or a history has the rows
+  of all of a marker's entries and no others (8, 9). Apart from the model, each run checks that a
+  search finds every report that a correction made untrue (9), and that an entry stays retired
+  until it's reinstated (10).
 - **Access:** who may call each route, including routes that are added later, that a crew member's
   token and the admin's can't tell whether a report has been signed, that no token is stored, and
   that nothing is saved with a token once it has been revoked or replaced.
 - **Input:** a fraction of a millimeter, or a height beyond 10 km, is refused wherever it's sent.
 - **Races,** in a few orders each, and crashes and retries during a correction. test/largest.py runs
   the built server with 600 signed reports on one marker, and then corrects one with 20,000 while
-  crews enter readings. It needs psql.
+  crews enter readings. It merges that one, and checks that searching it is about as quick as
+  listing every row. It needs psql.
