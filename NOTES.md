@@ -10,13 +10,18 @@ None.
    a signed report gets a replacement, at the same moment.
 4. Only a surveyor's token signs, and it signs only the figures that the surveyor saw.
 5. Heights are exact in whole millimeters: a floor is its marker's height plus the reading.
-6. Heights from different zero levels are never mixed, by a merge or in a report.
+6. Heights from different zero levels are never mixed, by a merge, by a re-leveling or in a report.
 7. A marker can't be deleted while any reading depends on it.
 8. A marker's history has every correction, merge and retirement of each of its entries. It's never
    rewritten, and is deleted only with the marker.
 9. Every report that a correction makes untrue is found by searching for the corrected marker. A
    search never finds another marker's reports, readings or history.
 10. A retired marker never takes a new reading unless the surveyor has asked to reinstate it.
+11. Applying a re-leveling does exactly what its preview showed, to every marker and building, or
+    does nothing at all.
+12. A proposal changes no marker, report, crossing or history until it's applied, and it's applied at
+    most once.
+13. The record of an applied re-leveling never changes.
 
 ## Other rules
 - A height or a reading is within 10 km of zero, and one with a fraction of a millimeter is refused.
@@ -47,6 +52,11 @@ None.
 - A crossing is a replacement, signed or not, that puts the floor on the other side from the report
   that it replaces. So a building with no signed report hasn't crossed the flood level.
 - A building is in the list of crossings once, with its latest crossing.
+- A proposal's first unknown or merged marker refuses it, before its zero levels are compared.
+- A proposal can't be edited. Any surveyor may apply or discard it, and several may name one marker.
+- A stamp goes by what the proposal and its rows show. So it's good again if a change is undone, and
+  a new reading that leaves a building's row as it was doesn't spoil it. It fits no other proposal.
+- No re-leveling prevents a deletion. An applied one keeps its stamp, and a deleted building's address.
 - Once a token has been revoked or replaced, nothing more is saved with it. A change that was still
   waiting for its turn gets 401.
 - An account's role never changes. Someone who takes on another role gets another account.
