@@ -274,3 +274,18 @@ pub fn draft_to_sign(_: Surveyor, id: Int, revision: Int) -> Editable<Reports> {
 // drafts.stet call them, and what it writes can't have a signature.
 pub fn reports_to_compare() -> sql.Rows<Reports> { Reports.rows().read_only() }
 pub fn edit_drafts() -> Editable<Reports> { Reports.rows().restrict_to("signed_at is null") }
+
+pub type Relevelings {}
+
+Relevelings is tables.Shared {
+  name = "releveling"
+  fixed = ["reason", "marker_ids", "to_mm"]
+}
+
+pub Relevelings is row_ids.Table {
+  Key = Int
+  fn column() -> row_ids.Column { Relevelings.whole().ids_in("id") }
+}
+
+pub fn relevelings(_: Office) -> sql.Rows<Relevelings> { Relevelings.rows().read_only() }
+pub fn edit_relevelings(_: Surveyor) -> Editable<Relevelings> { Relevelings.rows() }

@@ -41,6 +41,10 @@ const routes: List<(Text, Text)> = [
   ("GET /reports/9", "surveyor clerk"),
   ("POST /reports/9/sign", "surveyor"),
   ("GET /crossings", "surveyor clerk"),
+  ("GET /relevelings", "surveyor clerk"),
+  ("GET /relevelings/9", "surveyor clerk"),
+  ("POST /relevelings", "surveyor"),
+  ("DELETE /relevelings/9", "surveyor"),
 ]
 
 test "each route admits just its roles" {
@@ -76,6 +80,8 @@ fn set_up(name: Str) -> Customer {
   _ = surveyor.delete("/markers/{markers[3]}")
   _ = surveyor.delete("/readings/{practice.measure(building, markers[1], 0).int_at("id")}")
   _ = surveyor.delete("/buildings/{practice.add_building(0)}")
+  _ = practice.propose([(markers[1], 2700), (markers[4], 30)])
+  _ = practice.discard(practice.propose([(markers[1], 0)]))
 
   // The surveyor may call every route but the admin's.
   Customer { people: [surveyor] }
@@ -99,6 +105,7 @@ fn set_up_with_roles(name: Str) -> Customer {
       ([clerk, crew, admin()], "select * from report where signed_at is not null"),
       ([clerk, crew, admin()], "select * from marker"),
       ([clerk, crew, admin()], "select * from marker_change"),
+      ([clerk, crew, admin()], "select * from releveling"),
     ],
   }
 }

@@ -345,5 +345,23 @@ pub Migrations is db.Schema {
       "order_replacements",
       "alter table report add constraint replaces_an_older_report check (replaces < id)",
     ),
+    // The arrays have an item for each marker, in the order sent. No key ties them to the markers,
+    // since a re-leveling prevents no deletion.
+    db.step(
+      "create_releveling",
+      """
+        create table releveling (
+          id bigserial primary key,
+          reason text not null,
+          marker_ids bigint[] not null,
+          to_mm integer[] not null check (cardinality(to_mm) = cardinality(marker_ids)))
+        """,
+    ),
+    db_rules.on_update("releveling_id_is_final", "releveling", "new.id = old.id"),
+    db_rules.on_delete(
+      "releveling_id_is_not_reused",
+      "releveling",
+      "not exists (select 1 from releveling where releveling.id = old.id)",
+    ),
   ]
 }

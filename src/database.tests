@@ -273,6 +273,7 @@ test "no row that a signed report rests on can be swapped for another with its i
     // Marker 1 has no history to hold it, and marker 2 gives that table a row.
     _ = practice.issue(practice.survey(practice.add_marker(3000), 250))
     _ = practice.retire(practice.add_marker(3000))
+    _ = practice.propose([(1, 2900)])
     expect attempt("{swap_every_table}") == "saved"
     expect test_db.rows("select name from swappable order by 1").filter_map(row => row[0]) == []
   })

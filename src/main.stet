@@ -17,6 +17,7 @@ import ./database
 import ./datums
 import ./markers
 import ./readings
+import ./relevelings
 import ./reports
 
 // No other route gets around the claims of these two.
@@ -32,6 +33,7 @@ fn add_routes(edit router: http.Router<Who>) {
   reports.add_routes(edit router)
   corrections.add_routes(edit router)
   crossings.add_routes(edit router)
+  relevelings.add_routes(edit router)
   router.health("/healthz", () => true)
 }
 

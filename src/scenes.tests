@@ -107,6 +107,23 @@ pub fn Practice.set_flood_level(self, building: Int, flood_mm: Int) -> Reply {
   @clerk.put("/buildings/{building}/flood-level", json.object().put("flood_mm", flood_mm).finish())
 }
 
+data NewHeight is json.Json { marker_id: Int, height_mm: Int }
+
+// Each pair is a marker and its new height.
+pub fn Practice.propose(self, heights: [(Int, Int)]) -> Reply {
+  items = heights.map(((marker_id, height_mm)) => NewHeight { marker_id, height_mm })
+  body = json.object().put("reason", "the town was leveled again").put("markers", items)
+  @surveyor.post("/relevelings", body.finish())
+}
+
+pub fn Practice.reread(self, releveling: Reply) -> Reply {
+  @clerk.get("/relevelings/{releveling.int_at("id")}")
+}
+
+pub fn Practice.discard(self, releveling: Reply) -> Reply {
+  @surveyor.delete("/relevelings/{releveling.int_at("id")}")
+}
+
 // Returns how many drafts a change has prepared, recomputed and withdrawn.
 pub fn redrafted(reply: Reply) -> List<Int> {
   ["prepared", "recomputed", "withdrawn"].map(count => reply.int_at("drafts.{count}"))

@@ -1,0 +1,124 @@
+// A re-leveling corrects many markers at once. It begins as a proposal, which changes nothing.
+import error
+import json { Json }
+import sql { Row }
+import server/db { Page, Tx }
+import server/http { Created }
+import server/row
+import server/row_ids { Id }
+import server/verbs { Verbs }
+import ./access { Markers, Office, Relevelings, Surveyor, Who }
+import ./heights { Millimeters }
+import ./markers
+import ./paging { Paging }
+import ./words { Line }
+
+pub fn add_routes(edit router: http.Router<Who>) {
+  router.read("GET /relevelings", list_relevelings)
+  router.query("GET /relevelings/:id", show_releveling)
+  router.change("POST /relevelings", propose)
+  router.change("DELETE /relevelings/:id", discard)
+}
+
+// A proposal is void once one of its markers is deleted or merged, and neither can be undone.
+type Status = proposed | void
+Status is Json
+Status is Row
+
+// The lists have an item for each marker, in the order that they were sent.
+data Stored is Row {
+  id: Id<Relevelings>,
+  reason: Text,
+  status: Status,
+  marker_ids: List<Int>,
+  to_mm: List<Millimeters>,
+}
+
+fn all_relevelings(office: Office) -> sql.Rows<Stored> {
+  """
+    select releveling.*,
+      case
+        when cardinality(marker_ids) = (
+          select count(*) from {access.markers()}
+          where marker.id = any(releveling.marker_ids) and marker.merged_into is null)
+        then 'proposed'
+        else 'void'
+      end as status
+    from {access.relevelings(office)}
+    """
+}
+
+fn find(edit tx: Tx, office: Office, id: Id<Relevelings>) -> Stored {
+  tx.find<Stored>(all_relevelings(office), id) else fail error.new(404, code: "no_such_releveling")
+}
+
+// ## Reading
+
+data Heading is Json, Row { id: Id<Relevelings>, reason: Text, status: Status }
+
+fn list_relevelings(office: Office, paging: Paging) -> Page<Heading> {
+  db.page<Heading>(all_relevelings(office), "id", paging.page())
+}
+
+// A void proposal has no `from_mm`.
+data Shift is Row { marker_id: Int, from_mm: Millimeters?, to_mm: Millimeters }
+Shift is Json { writes_null = true }
+
+fn shifts_of(edit tx: Tx, stored: Stored) -> List<Shift> {
+  tx.all<Shift>("""
+    select item.marker_id, marker.height_mm as from_mm, item.to_mm
+    from unnest({stored.marker_ids}::bigint[], {stored.to_mm}::integer[])
+      with ordinality item (marker_id, to_mm, place)
+    left join {access.markers()} on marker.id = item.marker_id and {stored.status is :proposed}
+    order by item.place
+    """)
+}
+
+data Releveling { id: Id<Relevelings>, reason: Text, status: Status, markers: List<Shift> }
+Releveling is Json { writes_null = true }
+
+fn show_releveling(office: Office, edit tx: Tx, id: Id<Relevelings>) -> Releveling {
+  stored = find(edit tx, office, id)
+  Releveling {
+    id,
+    reason: stored.reason,
+    status: stored.status,
+    markers: shifts_of(edit tx, stored),
+  }
+}
+
+// ## Proposing
+
+data NewHeight is Json { marker_id: Id<Markers>, height_mm: Millimeters }
+
+type NewHeights = List<NewHeight> where 1 <= it.size <= 500, "must have 1 to 500 markers"
+
+data Proposal is Json { reason: Line, markers: NewHeights }
+
+fn propose(surveyor: Surveyor, edit tx: Tx, proposal: Proposal) -> Created<Releveling> {
+  marker_ids = proposal.markers.map(item => item.marker_id.value)
+  if Set.of(marker_ids).size < marker_ids.size {
+    fail error.bad_request("A marker can only be named once.")
+  }
+
+  var datum_ids = Set<Int>()
+  for item in proposal.markers {
+    datum_ids.add(markers.find_unmerged(edit tx, item.marker_id).datum_id.value)
+  }
+
+  if datum_ids.size > 1 {
+    fail error.conflict("Those are measured from different zero levels.", code: "different_datums")
+  }
+
+  to_mm = proposal.markers.map(item => item.height_mm)
+  id = row.required(tx.execute_one<Id<Relevelings>>("""
+    insert into {access.edit_relevelings(surveyor)} (reason, marker_ids, to_mm)
+    values ({proposal.reason}, {marker_ids}::bigint[], {to_mm}::integer[]) returning id
+    """))
+  Created(show_releveling(surveyor.in_office(), edit tx, id))
+}
+
+fn discard(surveyor: Surveyor, edit tx: Tx, id: Id<Relevelings>) {
+  stored = find(edit tx, surveyor.in_office(), id)
+  tx.must_change("delete from {access.edit_relevelings(surveyor)} where id = {stored.id}")
+}
