@@ -43,6 +43,7 @@ const routes: List<(Text, Text)> = [
   ("GET /crossings", "surveyor clerk"),
   ("GET /relevelings", "surveyor clerk"),
   ("GET /relevelings/9", "surveyor clerk"),
+  ("GET /relevelings/9/buildings", "surveyor clerk"),
   ("POST /relevelings", "surveyor"),
   ("DELETE /relevelings/9", "surveyor"),
 ]

@@ -8,7 +8,7 @@ import ./heights { Finding }
 import ./reissue { Basis }
 
 // How many drafts a change has affected.
-pub data Redrafted is Json { prepared: Int = 0, recomputed: Int = 0, withdrawn: Int = 0 }
+pub data Redrafted is Json, Row { prepared: Int = 0, recomputed: Int = 0, withdrawn: Int = 0 }
 
 // A marker can have any number of buildings, so they're loaded a batch at a time.
 const batch_size = 500

@@ -8,14 +8,18 @@ import server/row
 import server/row_ids { Id }
 import server/verbs { Verbs }
 import ./access { Markers, Office, Relevelings, Surveyor, Who }
+import ./drafts { Redrafted }
+import ./floors { Floor, Listed }
 import ./heights { Millimeters }
 import ./markers
 import ./paging { Paging }
+import ./reports
 import ./words { Line }
 
 pub fn add_routes(edit router: http.Router<Who>) {
   router.read("GET /relevelings", list_relevelings)
   router.query("GET /relevelings/:id", show_releveling)
+  router.query("GET /relevelings/:id/buildings", list_buildings)
   router.change("POST /relevelings", propose)
   router.change("DELETE /relevelings/:id", discard)
 }
@@ -74,17 +78,53 @@ fn shifts_of(edit tx: Tx, stored: Stored) -> List<Shift> {
     """)
 }
 
-data Releveling { id: Id<Relevelings>, reason: Text, status: Status, markers: List<Shift> }
+fn floors_of(office: Office, stored: Stored) -> sql.Rows<Floor> {
+  match stored.status {
+    :proposed => floors.preview(office, stored.marker_ids, stored.to_mm)
+    :void => floors.preview(office, [], [])
+  }
+}
+
+data Releveling {
+  id: Id<Relevelings>,
+  reason: Text,
+  status: Status,
+  markers: List<Shift>,
+  drafts: Redrafted,
+  crossed: Int,
+  stamp: Text,
+}
+
 Releveling is Json { writes_null = true }
 
 fn show_releveling(office: Office, edit tx: Tx, id: Id<Relevelings>) -> Releveling {
   stored = find(edit tx, office, id)
+  shifts = shifts_of(edit tx, stored)
+  summary = floors.summarize(edit tx, "{id.value} {json.encode(shifts)}", floors_of(office, stored))
   Releveling {
     id,
     reason: stored.reason,
     status: stored.status,
-    markers: shifts_of(edit tx, stored),
+    markers: shifts,
+    drafts: summary.drafts,
+    crossed: summary.crossed,
+    stamp: summary.stamp,
   }
+}
+
+data Filter is http.Query { crosses: Bool? = none, report_status: reports.Status? = none }
+
+fn list_buildings(
+  office: Office,
+  edit tx: Tx,
+  id: Id<Relevelings>,
+  filter: Filter,
+  paging: Paging,
+) -> Page<Listed> {
+  var rows = floors.with_statuses(office, floors_of(office, find(edit tx, office, id)))
+  if filter.crosses is some(crosses) { rows = rows.where("crosses = {crosses}") }
+  if filter.report_status is some(status) { rows = rows.where("report_status = {status}") }
+  tx.page<Listed>(rows, "building_id", paging.page())
 }
 
 // ## Proposing

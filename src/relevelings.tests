@@ -1,7 +1,7 @@
 import keys
-import server/scenarios
+import server/scenarios { Reply }
 import server/test_db
-import ./scenes { Practice, refusal, test_keys, with_practice }
+import ./scenes { Practice, redrafted, refusal, test_keys, with_practice }
 
 with scenarios
 with Keys, keys.KeyChecks = test_keys()
@@ -74,5 +74,139 @@ test "re-levelings are listed a page at a time, oldest first" {
       == `[{"id":1,"reason":"the town was leveled again","status":"proposed"}]`
     expect practice.clerk.get("/relevelings?after={first.text_at("next")}").json_at("items")
       == `[{"id":2,"reason":"the town was leveled again","status":"void"}]`
+  })
+}
+
+// ## The preview
+
+// The ticket's markers.
+const marker_a = 1
+const marker_b = 2
+const marker_c = 3
+const marker_d = 4
+
+// Sets up the ticket's five buildings, whose reports have the same ids, and makes its proposal.
+fn propose_for_town(practice: Practice) -> Reply {
+  for height in [3000, 2000, 3010, 500] { _ = practice.add_marker(height) }
+  for (marker, rise) in [
+    (marker_a, 250),
+    (marker_a, 500),
+    (marker_b, 1150),
+    (marker_b, 1180),
+    (marker_c, 290),
+  ] {
+    building = practice.survey(marker, rise)
+    if building != 4 { _ = practice.issue(building) }
+  }
+
+  practice.propose([(marker_a, 2920), (marker_b, 2050), (marker_d, 500)])
+}
+
+// Returns these fields of each of a list's items, with spaces between them.
+fn fields(list: Reply, names: Str) -> List<Text> {
+  List.filled_by(list.int_at("items.size"), i => {
+    names.words().map(name => list.json_at("items.{i}.{name}").replace(`"`, "")).join(" ")
+  })
+}
+
+const figures: Str =
+  "building_id marker_id old_floor_mm floor_mm side draft signed_report_id report_status crosses"
+
+fn counts(releveling: Reply) -> List<Int> { redrafted(releveling) + [releveling.int_at("crossed")] }
+
+fn heights_of(practice: Practice) -> List<Text> {
+  fields(practice.clerk.get("/markers"), "height_mm")
+}
+
+test "a proposal shows each floor that would move, and changes nothing" {
+  with_practice(practice => {
+    proposal = propose_for_town(practice)
+    expect (proposal.status(), proposal.text_at("status")) == (201, "proposed")
+    expect counts(proposal) == [3, 1, 0, 2]
+    expect fields(practice.floors_of(proposal), figures) == [
+      "1 1 3250 3170 below prepared 1 current true",
+      "2 1 3500 3420 at_or_above prepared 2 current false",
+      "3 2 3150 3200 at_or_above prepared 3 current true",
+      "4 2 3180 3230 at_or_above recomputed null null false",
+    ]
+    expect fields(practice.floors_of(proposal), "address flood_mm")[0] == "1 Shore Road 3200"
+
+    expect heights_of(practice) == ["3000", "2000", "3010", "500"]
+    expect fields(practice.clerk.get("/reports"), "status")
+      == ["current", "current", "current", "draft", "current"]
+    expect practice.clerk.get("/crossings").json_at("items") == "[]"
+    for id in 1..=4 {
+      expect practice.clerk.get("/markers/{id}/history").json_at("items") == "[]"
+    }
+  })
+}
+
+test "a proposal's buildings are filtered, and listed a page at a time" {
+  with_practice(practice => {
+    proposal = propose_for_town(practice)
+    _ = practice.set_flood_level(2, 3450)
+    filters: List<(Str, List<Text>)> = [
+      ("crosses=true", ["1", "2", "3"]),
+      ("crosses=false", ["4"]),
+      ("report_status=must_reissue", ["2"]),
+      ("report_status=current&crosses=true", ["1", "3"]),
+      ("report_status=draft", []),
+    ]
+    for (filter, ids) in filters {
+      expect fields(practice.floors_of(proposal, "?{filter}"), "building_id") == ids
+    }
+
+    first = practice.floors_of(proposal, "?crosses=true&limit=2")
+    rest = practice.floors_of(proposal, "?crosses=true&after={first.text_at("next")}")
+    expect fields(first, "building_id") == ["1", "2"] and fields(rest, "building_id") == ["3"]
+    expect practice.floors_of(proposal, "?report_status=lost").status() == 400
+    expect refusal(practice.clerk.get("/relevelings/9/buildings")) == "404 no_such_releveling"
+  })
+}
+
+test "a stamp changes when anything that the proposal shows does" {
+  change = each(0..8)
+  with_practice(practice => {
+    proposal = propose_for_town(practice)
+    reply = match change {
+      0 => practice.sign(practice.newest_report(4))
+      1 => practice.correct(marker_d, 501)  // It has no buildings.
+      2 => practice.set_flood_level(4, 3199)
+      3 => practice.measure(4, marker_b, 1181)
+      4 => practice.measure(2, marker_a, 500)  // Only `draft` and `report_status` differ.
+      5 => practice.measure(4, marker_c, 0)
+      6 => practice.merge(marker_c, into: marker_a)
+      else => practice.surveyor.delete("/readings/4")
+    }
+
+    expect reply.status() < 300
+    expect practice.reread(proposal).text_at("stamp") != proposal.text_at("stamp")
+  })
+}
+
+test "a stamp outlasts work that leaves the proposal and its rows alone, and fits no other" {
+  with_practice(practice => {
+    proposal = propose_for_town(practice)
+    _ = practice.measure(5, marker_c, 300)
+    _ = practice.issue(5)
+    _ = practice.correct(marker_c, 0)
+    _ = practice.survey(marker_d, 0)
+    _ = practice.measure(4, marker_b, 1180)
+    _ = practice.retire(marker_b)
+    _ = practice.merge(practice.add_marker(7), into: marker_a)
+    for height in [2920, 3000] { _ = practice.correct(marker_a, height) }
+    expect practice.reread(proposal).body == proposal.body
+
+    twin = practice.propose([(marker_a, 2920), (marker_b, 2050), (marker_d, 500)])
+    expect twin.text_at("stamp") != proposal.text_at("stamp")
+  })
+}
+
+test "a void proposal has no rows, even for the markers that are left" {
+  with_practice(practice => {
+    proposal = propose_for_town(practice)
+    expect practice.surveyor.delete("/markers/{marker_d}").status() == 204
+    expect counts(practice.reread(proposal)) == [0, 0, 0, 0]
+    expect practice.floors_of(proposal).json_at("items") == "[]"
   })
 }

@@ -19,9 +19,19 @@ pub fn add_routes(edit router: http.Router<Who>) {
 
 // A signed report is `current` until it has a replacement, `must_reissue` while that's a draft, and
 // `superseded` once that's signed.
-type Status = draft | current | must_reissue | superseded
-Status is Json
-Status is Row
+pub type Status = draft | current | must_reissue | superseded
+pub Status is Json
+pub Status is Row
+
+// The status of `report`, in a statement that joins it to any `replacement`.
+pub const status_sql: Sql = """
+  case
+    when report.signed_at is null then 'draft'
+    when replacement.id is null then 'current'
+    when replacement.signed_at is null then 'must_reissue'
+    else 'superseded'
+  end
+  """
 
 data Report is Row {
   id: Id<Reports>,
@@ -53,13 +63,7 @@ fn all_reports(office: Office) -> sql.Rows<Report> {
   reports = access.reports(office)
   """
     select report.*, building.address, datum.name as datum, account.name as surveyor,
-      replacement.id as replacement_id,
-      case
-        when report.signed_at is null then 'draft'
-        when replacement.id is null then 'current'
-        when replacement.signed_at is null then 'must_reissue'
-        else 'superseded'
-      end as status
+      replacement.id as replacement_id, {status_sql} as status
     from {reports}
     join {access.buildings()} on building.id = report.building_id
     join {access.datums()} on datum.id = building.datum_id

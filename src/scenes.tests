@@ -120,6 +120,10 @@ pub fn Practice.reread(self, releveling: Reply) -> Reply {
   @clerk.get("/relevelings/{releveling.int_at("id")}")
 }
 
+pub fn Practice.floors_of(self, releveling: Reply, query: Str = "") -> Reply {
+  @clerk.get("/relevelings/{releveling.int_at("id")}/buildings{query}")
+}
+
 pub fn Practice.discard(self, releveling: Reply) -> Reply {
   @surveyor.delete("/relevelings/{releveling.int_at("id")}")
 }

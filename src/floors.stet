@@ -1,0 +1,97 @@
+// The floors that a re-leveling moves, and what that does to each building's reports.
+import format
+import json { Json }
+import sql { Row }
+import server/db { Tx }
+import server/row
+import ./access { Office }
+import ./drafts { Redrafted }
+import ./heights { Millimeters, Side }
+import ./reports
+
+type DraftStep = prepared | recomputed | withdrawn
+DraftStep is Json
+DraftStep is Row
+
+pub data Floor is Row {
+  building_id: Int,
+  address: Text,
+  marker_id: Int,
+  old_floor_mm: Int,
+  floor_mm: Int,
+  flood_mm: Int,
+  side: Side,
+  draft: DraftStep,
+  signed_report_id: Int?,
+  crosses: Bool,
+}
+
+pub Floor is Json { writes_null = true }
+
+// Returns the floors that would move if these markers got these heights. It's in SQL so that it can
+// be filtered, paged and counted without loading a town.
+//
+// A building's newest report has today's height, so a new height never leaves its draft as it is.
+pub fn preview(office: Office, marker_ids: [Int], to_mm: [Millimeters]) -> sql.Rows<Floor> {
+  all_reports = access.reports(office)
+  """
+    select reading.building_id, building.address, item.marker_id,
+      marker.height_mm + reading.rise_mm as old_floor_mm, moved.floor_mm, building.flood_mm,
+      finding.side,
+      case
+        when draft.id is null then 'prepared'
+        when (signed.reading_id, signed.marker_mm, signed.flood_mm)
+          = (reading.id, item.to_mm, building.flood_mm) then 'withdrawn'
+        else 'recomputed'
+      end as draft,
+      signed.id as signed_report_id, coalesce(signed.side <> finding.side, false) as crosses
+    from unnest({marker_ids}::bigint[], {to_mm}::integer[]) item (marker_id, to_mm)
+    join {access.markers()} on marker.survivor_id = item.marker_id and marker.height_mm <> item.to_mm
+    join {access.readings()} on reading.marker_id = marker.id
+    join {access.buildings()} on building.id = reading.building_id
+    left join {all_reports} draft on draft.building_id = building.id and draft.signed_at is null
+    left join lateral (
+      select * from {all_reports}
+      where report.building_id = building.id and report.signed_at is not null
+      order by report.id desc limit 1) signed on true
+    cross join lateral (select item.to_mm + reading.rise_mm as floor_mm) moved
+    cross join lateral (
+      select case when moved.floor_mm < building.flood_mm then 'below' else 'at_or_above' end as side
+    ) finding
+    where not exists (
+      select 1 from {access.readings()} newer
+      where newer.building_id = reading.building_id and newer.id > reading.id)
+    """
+}
+
+pub data Listed is Row { floor: format.Flat<Floor>, report_status: reports.Status? }
+pub Listed is Json { writes_null = true }
+
+// Adds the status that each floor's signed report has today.
+pub fn with_statuses(office: Office, floors: sql.Rows<Floor>) -> sql.Rows<Listed> {
+  all_reports = access.reports(office)
+  """
+    select moved.*, case when report.id is not null then {reports.status_sql} end as report_status
+    from {floors} moved
+    left join {all_reports} on report.id = moved.signed_report_id
+    left join {all_reports} replacement on replacement.replaces = report.id
+    """
+}
+
+pub data Summary is Row { drafts: Redrafted, crossed: Int, stamp: Text }
+
+// The stamp is a hash of `heading` and the floors. It needs no address, which never changes, and no
+// report's status, which follows from `draft` until the floors are moved.
+pub fn summarize(edit tx: Tx, heading: Str, floors: sql.Rows<Floor>) -> Summary {
+  row.required(tx.one<Summary>("""
+    select count(*) filter (where draft = 'prepared') as prepared,
+      count(*) filter (where draft = 'recomputed') as recomputed,
+      count(*) filter (where draft = 'withdrawn') as withdrawn,
+      count(*) filter (where crosses) as crossed,
+      encode(sha256(convert_to(concat({heading}::text, string_agg(
+        (building_id, marker_id, old_floor_mm, floor_mm, flood_mm, side, draft, signed_report_id,
+          crosses)::text,
+        '' order by building_id)), 'UTF8')), 'hex') as stamp
+    from {floors} moved
+    """))
+}
