@@ -69,6 +69,7 @@ A *datum* is a zero level, such as NAVD88.
 | `POST /relevelings` | surveyor | `reason`, and `markers`, a list of 1 to 500 `{marker_id, height_mm}` |
 | `GET /relevelings`, `/relevelings/:id` | surveyor, clerk | |
 | `GET /relevelings/:id/buildings` | surveyor, clerk | `?crosses`, `?report_status` |
+| `POST /relevelings/:id/apply` | surveyor | `stamp`, from the proposal that was read |
 | `DELETE /relevelings/:id` | surveyor | |
 
 - A reading makes or recomputes its building's draft. A correction, a merge and a new flood level

@@ -289,3 +289,9 @@ pub Relevelings is row_ids.Table {
 
 pub fn relevelings(_: Office) -> sql.Rows<Relevelings> { Relevelings.rows().read_only() }
 pub fn edit_relevelings(_: Surveyor) -> Editable<Relevelings> { Relevelings.rows() }
+
+pub type MovedFloors {}
+MovedFloors is tables.Shared { name = "moved_floor" }
+
+pub fn moved_floors(_: Office) -> sql.Rows<MovedFloors> { MovedFloors.rows().read_only() }
+pub fn edit_moved_floors(_: Surveyor) -> Editable<MovedFloors> { MovedFloors.rows() }

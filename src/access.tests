@@ -45,6 +45,7 @@ const routes: List<(Text, Text)> = [
   ("GET /relevelings/9", "surveyor clerk"),
   ("GET /relevelings/9/buildings", "surveyor clerk"),
   ("POST /relevelings", "surveyor"),
+  ("POST /relevelings/9/apply", "surveyor"),
   ("DELETE /relevelings/9", "surveyor"),
 ]
 
@@ -81,6 +82,7 @@ fn set_up(name: Str) -> Customer {
   _ = surveyor.delete("/markers/{markers[3]}")
   _ = surveyor.delete("/readings/{practice.measure(building, markers[1], 0).int_at("id")}")
   _ = surveyor.delete("/buildings/{practice.add_building(0)}")
+  _ = practice.apply(practice.propose([(markers[1], 2750)]))
   _ = practice.propose([(markers[1], 2700), (markers[4], 30)])
   _ = practice.discard(practice.propose([(markers[1], 0)]))
 
@@ -107,6 +109,7 @@ fn set_up_with_roles(name: Str) -> Customer {
       ([clerk, crew, admin()], "select * from marker"),
       ([clerk, crew, admin()], "select * from marker_change"),
       ([clerk, crew, admin()], "select * from releveling"),
+      ([clerk, crew, admin()], "select * from moved_floor"),
     ],
   }
 }
@@ -123,6 +126,7 @@ test "a request that can't be repeated changes nothing when the wrong role sends
     (duplicate, survivor) = (practice.add_marker(3000), practice.add_marker(3010))
     draft = practice.newest_report(practice.survey(survivor, 250))
     empty = practice.add_building(0)
+    stamp = practice.propose([(practice.add_marker(0), 1)]).json_at("stamp")
     outside_office: List<TestClient> = [admin(), practice.crew]
     not_surveyors = outside_office + [practice.clerk]
     for (method, path, body, refused) in [
@@ -130,6 +134,7 @@ test "a request that can't be repeated changes nothing when the wrong role sends
       ("POST", "/markers/{survivor}/retire", `{"reason":"x"}`, not_surveyors),
       ("POST", "/markers/{duplicate}/merge", `{"into":2,"reason":"x"}`, not_surveyors),
       ("DELETE", "/buildings/{empty}", "", outside_office),
+      ("POST", "/relevelings/1/apply", "\{\"stamp\":{stamp}}", not_surveyors),
     ] {
       before = register_rows()
       for client in refused { expect client.call(method, path, body).status() == 403 }
@@ -145,6 +150,7 @@ fn register_rows() -> List<List<Text?>> {
   test_db.rows("""
     select report::text from report union all select marker::text from marker
     union all select marker_change::text from marker_change
+    union all select releveling::text from releveling
     union all select building::text from building order by 1
     """)
 }

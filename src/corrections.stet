@@ -31,6 +31,7 @@ data Change is Json, Row {
   from_mm: Millimeters,
   to_mm: Millimeters,
   merged_into: Int? = none,
+  releveling_id: Int? = none,
   reason: Text,
   made_by: Int,
 }
@@ -51,22 +52,36 @@ data Outcome is Json { marker: Marker, drafts: Redrafted }
 data Correction is Json { height_mm: Millimeters, reason: Line }
 
 fn correct(surveyor: Surveyor, edit tx: Tx, id: Id<Markers>, correction: Correction) -> Outcome {
+  entries = set_height(surveyor, edit tx, id, correction.height_mm, correction.reason)
+  Outcome { marker: markers.find(edit tx, id), drafts: redraft(edit tx, entries) }
+}
+
+// Corrects a marker and adds its line of history. Returns its entries, whose buildings' drafts the
+// caller has to refresh.
+pub fn set_height(
+  surveyor: Surveyor,
+  edit tx: Tx,
+  id: Id<Markers>,
+  height_mm: Millimeters,
+  reason: Str,
+  releveling_id: Int? = none,
+) -> List<Int> {
   marker = markers.find_unmerged(edit tx, id)
   entries = markers.entries_of(edit tx, id.value)
   tx.execute("""
-    update {access.edit_markers(surveyor)} set height_mm = {correction.height_mm}
-    where id = any({entries})
+    update {access.edit_markers(surveyor)} set height_mm = {height_mm} where id = any({entries})
     """)
   tx.insert(access.edit_history(surveyor), Change {
     marker_id: id,
     kind: :corrected,
     from_mm: marker.height_mm,
-    to_mm: correction.height_mm,
-    reason: correction.reason,
+    to_mm: height_mm,
+    releveling_id,
+    reason,
     made_by: surveyor.account_id,
   })
 
-  Outcome { marker: markers.find(edit tx, id), drafts: redraft(edit tx, entries) }
+  entries
 }
 
 data Merge is Json { into: Id<Markers>, reason: Line, reinstate: Bool = false }

@@ -363,5 +363,40 @@ pub Migrations is db.Schema {
       "releveling",
       "not exists (select 1 from releveling where releveling.id = old.id)",
     ),
+    // A record keeps its own copy of all that it shows, so it outlasts markers and buildings.
+    db.step(
+      "record_relevelings",
+      """
+        alter table releveling
+          add from_mm integer[] not null default '\{}',
+          add building_count bigint,
+          add applied_by bigint references account,
+          add applied_at timestamptz,
+          add constraint application_is_whole check (
+            num_nulls(building_count, applied_by, applied_at) in (0, 3)
+            and cardinality(from_mm) = case when applied_at is null then 0 else cardinality(to_mm) end);
+        create table moved_floor (
+          releveling_id bigint not null references releveling,
+          building_id bigint not null,
+          address text not null,
+          marker_id bigint not null,
+          old_floor_mm integer not null,
+          floor_mm integer not null,
+          flood_mm integer not null,
+          side text not null,
+          draft text not null,
+          signed_report_id bigint,
+          crosses boolean not null,
+          primary key (releveling_id, building_id))
+        """,
+    ),
+    db.step(
+      "name_releveling_in_history",
+      """
+        alter table marker_change add releveling_id bigint references releveling;
+        create unique index releveled_once on marker_change (releveling_id, marker_id)
+          where releveling_id is not null
+        """,
+    ),
   ]
 }

@@ -4,7 +4,7 @@ import json { Json }
 import sql { Row }
 import server/db { Tx }
 import server/row
-import ./access { Office }
+import ./access { Office, Surveyor }
 import ./drafts { Redrafted }
 import ./heights { Millimeters, Side }
 import ./reports
@@ -62,6 +62,28 @@ pub fn preview(office: Office, marker_ids: [Int], to_mm: [Millimeters]) -> sql.R
       select 1 from {access.readings()} newer
       where newer.building_id = reading.building_id and newer.id > reading.id)
     """
+}
+
+// Saves the floors as the re-leveling's record, and returns their buildings' ids, in order.
+pub fn record(
+  surveyor: Surveyor,
+  edit tx: Tx,
+  releveling_id: Int,
+  floors: sql.Rows<Floor>,
+) -> List<Int> {
+  building_ids = tx.execute_all<Int>("""
+    insert into {access.edit_moved_floors(surveyor)} (releveling_id, building_id, address, marker_id,
+      old_floor_mm, floor_mm, flood_mm, side, draft, signed_report_id, crosses)
+    select {releveling_id}, building_id, address, marker_id,
+      old_floor_mm, floor_mm, flood_mm, side, draft, signed_report_id, crosses
+    from {floors} moved
+    returning building_id
+    """)
+  building_ids.sorted()
+}
+
+pub fn recorded(office: Office, releveling_id: Int) -> sql.Rows<Floor> {
+  "select * from {access.moved_floors(office)} where releveling_id = {releveling_id}"
 }
 
 pub data Listed is Row { floor: format.Flat<Floor>, report_status: reports.Status? }

@@ -8,6 +8,7 @@ import server/row
 import server/row_ids { Id }
 import server/verbs { Verbs }
 import ./access { Markers, Office, Relevelings, Surveyor, Who }
+import ./corrections
 import ./drafts { Redrafted }
 import ./floors { Floor, Listed }
 import ./heights { Millimeters }
@@ -21,27 +22,33 @@ pub fn add_routes(edit router: http.Router<Who>) {
   router.query("GET /relevelings/:id", show_releveling)
   router.query("GET /relevelings/:id/buildings", list_buildings)
   router.change("POST /relevelings", propose)
+  router.change("POST /relevelings/:id/apply", apply)
   router.change("DELETE /relevelings/:id", discard)
 }
 
 // A proposal is void once one of its markers is deleted or merged, and neither can be undone.
-type Status = proposed | void
+type Status = proposed | applied | void
 Status is Json
 Status is Row
 
-// The lists have an item for each marker, in the order that they were sent.
+// The lists have an item for each marker, in the order that they were sent. But `from_mm` is empty
+// until the re-leveling is applied.
 data Stored is Row {
   id: Id<Relevelings>,
   reason: Text,
   status: Status,
   marker_ids: List<Int>,
+  from_mm: List<Millimeters>,
   to_mm: List<Millimeters>,
+  applied_by: Int?,
+  applied_at: Moment?,
 }
 
 fn all_relevelings(office: Office) -> sql.Rows<Stored> {
   """
     select releveling.*,
       case
+        when applied_at is not null then 'applied'
         when cardinality(marker_ids) = (
           select count(*) from {access.markers()}
           where marker.id = any(releveling.marker_ids) and marker.merged_into is null)
@@ -70,9 +77,9 @@ Shift is Json { writes_null = true }
 
 fn shifts_of(edit tx: Tx, stored: Stored) -> List<Shift> {
   tx.all<Shift>("""
-    select item.marker_id, marker.height_mm as from_mm, item.to_mm
-    from unnest({stored.marker_ids}::bigint[], {stored.to_mm}::integer[])
-      with ordinality item (marker_id, to_mm, place)
+    select item.marker_id, coalesce(item.from_mm, marker.height_mm) as from_mm, item.to_mm
+    from unnest({stored.marker_ids}::bigint[], {stored.from_mm}::integer[], {stored.to_mm}::integer[])
+      with ordinality item (marker_id, from_mm, to_mm, place)
     left join {access.markers()} on marker.id = item.marker_id and {stored.status is :proposed}
     order by item.place
     """)
@@ -81,6 +88,7 @@ fn shifts_of(edit tx: Tx, stored: Stored) -> List<Shift> {
 fn floors_of(office: Office, stored: Stored) -> sql.Rows<Floor> {
   match stored.status {
     :proposed => floors.preview(office, stored.marker_ids, stored.to_mm)
+    :applied => floors.recorded(office, stored.id.value)
     :void => floors.preview(office, [], [])
   }
 }
@@ -93,6 +101,8 @@ data Releveling {
   drafts: Redrafted,
   crossed: Int,
   stamp: Text,
+  applied_by: Int?,
+  applied_at: Moment?,
 }
 
 Releveling is Json { writes_null = true }
@@ -109,6 +119,8 @@ fn show_releveling(office: Office, edit tx: Tx, id: Id<Relevelings>) -> Releveli
     drafts: summary.drafts,
     crossed: summary.crossed,
     stamp: summary.stamp,
+    applied_by: stored.applied_by,
+    applied_at: stored.applied_at,
   }
 }
 
@@ -160,5 +172,51 @@ fn propose(surveyor: Surveyor, edit tx: Tx, proposal: Proposal) -> Created<Relev
 
 fn discard(surveyor: Surveyor, edit tx: Tx, id: Id<Relevelings>) {
   stored = find(edit tx, surveyor.in_office(), id)
-  tx.must_change("delete from {access.edit_relevelings(surveyor)} where id = {stored.id}")
+  if stored.status is :applied { fail error.conflict(code: "already_applied") }
+  tx.must_change("delete from {access.edit_relevelings(surveyor)} where id = {id}")
+}
+
+// ## Applying
+
+// The register can change while the surveyor reads a proposal, so they say which stamp they read.
+data Approval is Json { stamp: Text }
+
+fn apply(surveyor: Surveyor, edit tx: Tx, id: Id<Relevelings>, approval: Approval) -> Releveling {
+  office = surveyor.in_office()
+  shown = show_releveling(office, edit tx, id)
+  if shown.status is :applied { fail error.conflict(code: "already_applied") }
+  if shown.status is :void {
+    fail error.conflict("One of its markers has been deleted or merged.", code: "releveling_void")
+  }
+
+  if shown.stamp != approval.stamp {
+    fail error.conflict("That isn't what it would do now. Read it again.", code: "preview_changed")
+  }
+
+  carry_out(surveyor, edit tx, shown)
+  show_releveling(office, edit tx, id)
+}
+
+fn carry_out(surveyor: Surveyor, edit tx: Tx, shown: Releveling) {
+  // The record comes first, since the preview is of the heights as they are before.
+  office = surveyor.in_office()
+  preview = floors_of(office, find(edit tx, office, shown.id))
+  building_ids = floors.record(surveyor, edit tx, shown.id.value, preview)
+  from_mm = shown.markers.map(shift => shift.from_mm)
+  tx.must_change("""
+    update {access.edit_relevelings(surveyor)}
+    set from_mm = {from_mm}::integer[], building_count = {building_ids.size},
+      applied_by = {surveyor.account_id}, applied_at = now()
+    where id = {shown.id}
+    """)
+
+  for shift in shown.markers {
+    marker = Id<Markers>(shift.marker_id)
+    _ = corrections.set_height(surveyor, edit tx, marker, shift.to_mm, shown.reason, shown.id.value)
+  }
+
+  // The preview foretells in SQL what reissue.stet decides. If they differ, nothing is saved.
+  if drafts.refresh(edit tx, building_ids) != shown.drafts {
+    panic("a re-leveling's drafts aren't what its preview showed")
+  }
 }

@@ -210,3 +210,122 @@ test "a void proposal has no rows, even for the markers that are left" {
     expect practice.floors_of(proposal).json_at("items") == "[]"
   })
 }
+
+// ## Applying
+
+fn history_of(practice: Practice, marker: Int) -> Text {
+  history = practice.crew.get("/markers/{marker}/history")
+  fields(history, "kind from_mm to_mm releveling_id made_by reason").join("; ")
+}
+
+// These are the ticket's cases 2 to 6.
+test "a re-leveling is applied as it was read, and goes on showing what it did" {
+  with_practice(practice => {
+    first_read = propose_for_town(practice)
+    expect (first_read.json_at("applied_by"), first_read.json_at("applied_at")) == ("null", "null")
+    _ = practice.issue(4)
+    expect refusal(practice.apply(first_read)) == "409 preview_changed"
+    expect heights_of(practice) == ["3000", "2000", "3010", "500"]
+    proposal = practice.reread(first_read)
+    expect proposal.text_at("stamp") != first_read.text_at("stamp")
+    expect counts(proposal) == [4, 0, 0, 3]
+
+    _ = practice.measure(5, marker_c, 300)
+    applied = practice.apply(proposal)
+    expect (applied.status(), applied.text_at("status")) == (200, "applied")
+    expect counts(applied) == [4, 0, 0, 3] and applied.int_at("applied_by") == 1
+    expect applied.text_at("applied_at").starts_with("2027-03-01T")
+    expect heights_of(practice) == ["2920", "2050", "3010", "500"]
+    for (marker, shift) in [
+      (marker_a, "3000 2920"),
+      (marker_b, "2000 2050"),
+      (marker_d, "500 500"),
+    ] {
+      expect history_of(practice, marker) == "corrected {shift} 1 1 the town was leveled again"
+    }
+
+    expect fields(practice.clerk.get("/crossings"), "building_id") == ["1", "3", "4"]
+    expect refusal(practice.apply(each(proposal, first_read))) == "409 already_applied"
+    expect refusal(practice.discard(proposal)) == "409 already_applied"
+
+    replacement = practice.issue(1)
+    left = "?report_status=must_reissue"
+    expect fields(practice.floors_of(applied, left), "building_id") == ["2", "3", "4"]
+    expect fields(practice.floors_of(applied, "{left}&crosses=true"), "building_id") == ["3", "4"]
+    expect redrafted(practice.correct(marker_b, 2000)) == [0, 0, 2]
+    expect practice.surveyor.delete("/markers/{marker_d}").status() == 204
+    expect practice.reread(applied).body == applied.body
+    expect applied.json_at("markers.1") == `{"marker_id":2,"from_mm":2000,"to_mm":2050}`
+    expect applied.json_at("markers.2") == `{"marker_id":4,"from_mm":500,"to_mm":500}`
+    expect fields(practice.floors_of(applied), figures) == [
+      "1 1 3250 3170 below prepared 1 superseded true",
+      "2 1 3500 3420 at_or_above prepared 2 must_reissue false",
+      "3 2 3150 3200 at_or_above prepared 3 current true",
+      "4 2 3180 3230 at_or_above prepared 4 current true",
+    ]
+
+    undoing = practice.propose([(marker_a, 3000)])
+    rows: List<Text> = [
+      "1 1 3170 3250 at_or_above prepared {replacement} current true",
+      "2 1 3420 3500 at_or_above withdrawn 2 must_reissue false",
+      "5 1 3220 3300 at_or_above recomputed 5 must_reissue false",
+    ]
+    expect fields(practice.floors_of(undoing), figures) == rows[..2]
+    _ = practice.merge(marker_c, into: marker_a)
+    expect fields(practice.floors_of(undoing), figures) == rows
+    last_read = practice.reread(undoing)
+    expect counts(last_read) == [1, 1, 1, 1]
+
+    _ = practice.merge(marker_a, into: practice.add_marker(2920))
+    expect fields(practice.clerk.get("/relevelings"), "status") == ["applied", "void"]
+    expect practice.floors_of(undoing).json_at("items") == "[]"
+    expect refusal(practice.apply(last_read)) == "409 releveling_void"
+    expect practice.discard(undoing).status() == 204
+    expect practice.reread(undoing).status() == 404
+    expect fields(practice.floors_of(applied), "building_id marker_id")[..2] == ["1 1", "2 1"]
+  })
+}
+
+test "a retired marker is re-leveled with all its entries, and stays retired" {
+  with_practice(practice => {
+    (marker, entry) = (practice.add_marker(3000), practice.add_marker(3000))
+    building = practice.survey(entry, 250)
+    _ = practice.merge(entry, into: marker)
+    _ = practice.retire(marker)
+    expect counts(practice.apply(practice.propose([(marker, 2920)]))) == [0, 1, 0, 0]
+    expect fields(practice.clerk.get("/markers"), "height_mm is_retired")
+      == ["2920 true", "2920 true"]
+    expect practice.newest_report(building).int_at("floor_mm") == 3170
+  })
+}
+
+test "a record outlasts its building and its marker" {
+  with_practice(practice => {
+    marker = practice.add_marker(-10_000_000)
+    building = practice.survey(marker, 10_000_000)
+    proposal = practice.propose([(marker, 10_000_000)])
+    rows = practice.floors_of(proposal)
+    expect fields(rows, "address old_floor_mm floor_mm") == ["1 Shore Road 0 20000000"]
+    applied = practice.apply(proposal)
+    expect applied.text_at("stamp") == proposal.text_at("stamp")
+
+    // A stamp is worked out at each read, so a release that does that another way changes records.
+    expect applied.text_at("stamp")
+      == "af3c5253c456fea8c9066bed5aaad2b5e04b0641b155d6831775e970096ccd26"
+
+    for path in ["/readings/1", "/buildings/{building}", "/markers/{marker}"] {
+      expect practice.surveyor.delete(path).status() == 204
+    }
+
+    expect practice.reread(applied).body == applied.body
+    expect practice.floors_of(applied).body == rows.body
+    expect refusal(practice.apply(proposal)) == "409 already_applied"
+  })
+}
+
+test "a line of history that no re-leveling made has no releveling_id" {
+  with_practice(practice => {
+    _ = practice.correct(practice.add_marker(3000), 2900)
+    expect not practice.crew.get("/markers/1/history").contains("releveling_id")
+  })
+}

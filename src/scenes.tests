@@ -124,6 +124,12 @@ pub fn Practice.floors_of(self, releveling: Reply, query: Str = "") -> Reply {
   @clerk.get("/relevelings/{releveling.int_at("id")}/buildings{query}")
 }
 
+// Applies a proposal as it was when it was read.
+pub fn Practice.apply(self, proposal: Reply) -> Reply {
+  body = json.object().put("stamp", proposal.text_at("stamp")).finish()
+  @surveyor.post("/relevelings/{proposal.int_at("id")}/apply", body)
+}
+
 pub fn Practice.discard(self, releveling: Reply) -> Reply {
   @surveyor.delete("/relevelings/{releveling.int_at("id")}")
 }
