@@ -398,5 +398,39 @@ pub Migrations is db.Schema {
           where releveling_id is not null
         """,
     ),
+    db_rules.on_update("applied_releveling_is_final", "releveling", "old.applied_at is null"),
+    db_rules.on_delete("applied_releveling_is_kept", "releveling", "old.applied_at is null"),
+    db_rules.on_update("moved_floor_is_final", "moved_floor", "false"),
+    db_rules.on_delete("moved_floor_is_kept", "moved_floor", "false"),
+    // So a record gets no row later, and a proposal has none.
+    db_rules.always(
+      "record_is_whole",
+      "releveling",
+      """
+        coalesce(building_count, 0)
+          = (select count(*) from moved_floor where moved_floor.releveling_id = releveling.id)
+        """,
+    ),
+    // A line has to fit its marker, so applying gives every marker its height.
+    db_rules.on_update(
+      "releveling_corrects_every_marker",
+      "releveling",
+      """
+        new.applied_at is null
+        or cardinality(new.marker_ids) = (select count(*) from marker_change line where line.releveling_id = new.id)
+        """,
+    ),
+    db_rules.on_insert(
+      "line_matches_its_releveling",
+      "marker_change",
+      """
+        new.releveling_id is null
+        or exists (
+          select 1 from releveling
+          where releveling.id = new.releveling_id and new.kind = 'corrected'
+            and new.from_mm = releveling.from_mm[array_position(releveling.marker_ids, new.marker_id)]
+            and new.to_mm = releveling.to_mm[array_position(releveling.marker_ids, new.marker_id)])
+        """,
+    ),
   ]
 }

@@ -400,6 +400,63 @@ test "the database won't undo a merge, or move the entry to another marker" {
   })
 }
 
+fn add_moved_floor(releveling: Int) -> Text {
+  attempt("""
+    insert into moved_floor
+    select {releveling}, 99, address, marker_id, old_floor_mm, floor_mm, flood_mm, side, draft,
+      signed_report_id, crosses
+    from moved_floor
+    """)
+}
+
+test "the database won't change, add to or delete the record of a re-leveling" {
+  with_practice(practice => {
+    (marker, unused) = (practice.add_marker(3000), practice.add_marker(3000))
+    _ = practice.survey(marker, 250)
+    _ = practice.apply(practice.propose([(marker, 2900)]))
+    expect attempt("update releveling set reason = 'x'").contains("applied_releveling_is_final")
+    expect attempt("update moved_floor set crosses = true").contains("moved_floor_is_final")
+    expect attempt("delete from moved_floor").contains("moved_floor_is_kept")
+    expect add_moved_floor(1).contains("record_is_whole")
+    expect attempt("truncate moved_floor") != "saved"
+
+    // This one has no floors and no history to hold it.
+    _ = practice.apply(practice.propose([(unused, 0)]))
+    expect practice.surveyor.delete("/markers/{unused}").status() == 204
+    expect attempt("delete from releveling where id = 2").contains("applied_releveling_is_kept")
+  })
+}
+
+// Marks re-leveling 1 as applied, and corrects the first `count` markers from 3000.
+fn apply_by_hand(count: Int, to_mm: Int) -> Text {
+  attempt("""
+    with corrected as (update marker set height_mm = {to_mm} where id <= {count} returning id),
+    recorded as (
+      insert into marker_change (marker_id, kind, from_mm, to_mm, reason, made_by, releveling_id)
+      select id, 'corrected', 3000, {to_mm}, 'x', {surveyor_id}, 1 from corrected)
+    update releveling set from_mm = array[3000, 3000], building_count = 0,
+      applied_by = {surveyor_id}, applied_at = now()
+    """)
+}
+
+fn add_releveled_line() -> Text {
+  attempt("""
+    insert into marker_change (marker_id, kind, from_mm, to_mm, reason, made_by, releveling_id)
+    values (2, 'corrected', 3000, 3000, 'x', {surveyor_id}, 1)
+    """)
+}
+
+test "the database takes a re-leveling whole, and only once" {
+  with_practice(practice => {
+    _ = practice.propose([(practice.add_marker(3000), 3000), (practice.add_marker(3000), 3000)])
+    expect add_releveled_line().contains("line_matches_its_releveling")
+    expect apply_by_hand(count: 1, to_mm: 3000).contains("releveling_corrects_every_marker")
+    expect apply_by_hand(count: 2, to_mm: 2900).contains("line_matches_its_releveling")
+    expect apply_by_hand(count: 2, to_mm: 3000) == "saved"
+    expect add_releveled_line().contains("releveled_once")
+  })
+}
+
 // Building 1 has a signed report that names a merged entry, and a draft that names its survivor.
 const rows_of_first_release: Sql = """
   insert into account (name, role) values ('ann', 'surveyor');
@@ -435,5 +492,9 @@ test "a register from before the rules on signatures and history goes on working
       ]
       expect paths.map(path => practice.clerk.get(path).int_at("items.size")) == [2, 1, 3]
     }
+
+    applied = practice.apply(practice.propose([(1, 3010)]))
+    expect redrafted(applied) == [1, 0, 0] and applied.int_at("crossed") == 1
+    expect practice.newest_report(1).int_at("floor_mm") == 3260
   })
 }
