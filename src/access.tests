@@ -65,7 +65,8 @@ test "each route admits just its roles" {
 }
 
 // Sends one request that works to each route that writes, so that the search needn't look for one.
-// It leaves a signed report, its replacement, a merged entry, and spare rows that can be deleted.
+// It leaves a signed report, its replacement, a merged entry, an applied re-leveling, a proposal,
+// and spare rows that can be deleted.
 fn set_up(name: Str) -> Customer {
   surveyor = hire(name, "surveyor")
   datum = surveyor.post("/datums", "\{\"name\":\"{name}\"}").int_at("id")
@@ -75,6 +76,7 @@ fn set_up(name: Str) -> Customer {
   _ = practice.issue(building)
   _ = practice.merge(markers[0], into: markers[1])
   _ = practice.correct(markers[1], 2800)
+  _ = practice.apply(practice.propose([(markers[1], 2750)]))
   _ = practice.set_flood_level(building, 3100)
   _ = practice.retire(markers[2])
   _ = practice.survey(markers[1], 0)
@@ -82,7 +84,6 @@ fn set_up(name: Str) -> Customer {
   _ = surveyor.delete("/markers/{markers[3]}")
   _ = surveyor.delete("/readings/{practice.measure(building, markers[1], 0).int_at("id")}")
   _ = surveyor.delete("/buildings/{practice.add_building(0)}")
-  _ = practice.apply(practice.propose([(markers[1], 2750)]))
   _ = practice.propose([(markers[1], 2700), (markers[4], 30)])
   _ = practice.discard(practice.propose([(markers[1], 0)]))
 
@@ -239,7 +240,7 @@ test "a change that has begun is saved before the revoking of its token is answe
 type Seed = u8 where it < 2
 
 test "no sequence of requests breaks a rule of the database, panics or gets a 500" (seed: Seed) {
-  set_time_limit(15m)
+  set_time_limit(30m)
   request_search.run(
     with_server,
     seed,

@@ -34,33 +34,40 @@ pub Floor is Json { writes_null = true }
 // A building's newest report has today's height, so a new height never leaves its draft as it is.
 pub fn preview(office: Office, marker_ids: [Int], to_mm: [Millimeters]) -> sql.Rows<Floor> {
   all_reports = access.reports(office)
+
+  // `offset 0` has Postgres find the markers' readings first. Without it, one that hopes to fill a
+  // page early compares every reading in the register with every marker in the list.
   """
-    select reading.building_id, building.address, item.marker_id,
-      marker.height_mm + reading.rise_mm as old_floor_mm, moved.floor_mm, building.flood_mm,
-      finding.side,
+    select moved.building_id, building.address, moved.marker_id, moved.old_floor_mm, moved.floor_mm,
+      building.flood_mm, finding.side,
       case
-        when draft.id is null then 'prepared'
-        when (signed.reading_id, signed.marker_mm, signed.flood_mm)
-          = (reading.id, item.to_mm, building.flood_mm) then 'withdrawn'
+        when not exists (
+          select 1 from {all_reports}
+          where report.building_id = moved.building_id and report.signed_at is null) then 'prepared'
+        when (signed.reading_id, signed.floor_mm, signed.flood_mm)
+          = (moved.reading_id, moved.floor_mm, building.flood_mm) then 'withdrawn'
         else 'recomputed'
       end as draft,
       signed.id as signed_report_id, coalesce(signed.side <> finding.side, false) as crosses
-    from unnest({marker_ids}::bigint[], {to_mm}::integer[]) item (marker_id, to_mm)
-    join {access.markers()} on marker.survivor_id = item.marker_id and marker.height_mm <> item.to_mm
-    join {access.readings()} on reading.marker_id = marker.id
-    join {access.buildings()} on building.id = reading.building_id
-    left join {all_reports} draft on draft.building_id = building.id and draft.signed_at is null
+    from (
+      select reading.building_id, reading.id as reading_id, item.marker_id,
+        marker.height_mm + reading.rise_mm as old_floor_mm, item.to_mm + reading.rise_mm as floor_mm
+      from unnest({marker_ids}::bigint[], {to_mm}::integer[]) item (marker_id, to_mm)
+      join {access.markers()} on marker.survivor_id = item.marker_id
+      join {access.readings()} on reading.marker_id = marker.id
+      where marker.height_mm <> item.to_mm
+      offset 0) moved
+    join {access.buildings()} on building.id = moved.building_id
     left join lateral (
       select * from {all_reports}
-      where report.building_id = building.id and report.signed_at is not null
+      where report.building_id = moved.building_id and report.signed_at is not null
       order by report.id desc limit 1) signed on true
-    cross join lateral (select item.to_mm + reading.rise_mm as floor_mm) moved
     cross join lateral (
       select case when moved.floor_mm < building.flood_mm then 'below' else 'at_or_above' end as side
     ) finding
     where not exists (
       select 1 from {access.readings()} newer
-      where newer.building_id = reading.building_id and newer.id > reading.id)
+      where newer.building_id = moved.building_id and newer.id > moved.reading_id)
     """
 }
 

@@ -4,57 +4,15 @@
 The number of buildings is the first argument, if there's one. The last part, which has many more,
 enters them by psql.
 """
-import http.client
-import json
-import os
-import subprocess
 import sys
 import threading
 import time
 from concurrent.futures import ThreadPoolExecutor
 
+from served import (
+    FLOOD_MM, MOST_BUILDINGS, call, every_item, issue_by_sql, local, run_sql, serving, timed)
+
 BUILDINGS = int(sys.argv[1]) if len(sys.argv) > 1 else 600
-MOST_BUILDINGS = 20_000
-ADMIN = "the-admin-token-for-this-script"
-FLOOD_MM = 3200
-local = threading.local()
-
-
-def call(token, method, path, body=None):
-    if not hasattr(local, "connection"):
-        local.connection = http.client.HTTPConnection("127.0.0.1", int(os.environ["PORT"]))
-    headers = {"authorization": f"Bearer {token}", "content-type": "application/json"}
-    local.connection.request(method, path, body and json.dumps(body), headers)
-    reply = local.connection.getresponse()
-    text = reply.read()
-    assert reply.status < 300, (method, path, reply.status, text)
-    return json.loads(text)
-
-
-def every_item(token, path):
-    page = call(token, "GET", path)
-    items = page["items"]
-    while page.get("next"):
-        page = call(token, "GET", f"{path}&after={page['next']}")
-        items += page["items"]
-    return items
-
-
-def timed(label, work):
-    began = time.monotonic()
-    result = work()
-    print(f"{label}: {time.monotonic() - began:.2f} s", flush=True)
-    return result
-
-
-def wait_until_up():
-    for _ in range(300):
-        try:
-            return call(ADMIN, "GET", "/accounts")
-        except ConnectionError:
-            local.connection.close()
-            time.sleep(0.1)
-    sys.exit("the server didn't start")
 
 
 def run(surveyor):
@@ -109,29 +67,6 @@ def run(surveyor):
     height = call(surveyor, "GET", f"/markers/{survivor}")["height_mm"]
     drafts = every_item(surveyor, "/reports?status=draft")
     assert [draft["marker_mm"] for draft in drafts] == [height] * BUILDINGS
-
-
-def run_sql(statements):
-    subprocess.run(
-        ["psql", "--quiet", "--set=ON_ERROR_STOP=1", os.environ["DATABASE_URL"]],
-        input=statements, text=True, check=True)
-
-
-def issue_by_sql(marker, count):
-    """Adds buildings with a signed report each, which would take minutes over HTTP."""
-    batch = f"""
-        with built as (
-          insert into building (address, datum_id, flood_mm)
-          select 'x', {marker["datum_id"]}, {FLOOD_MM} from generate_series(1, 1000) returning *),
-        measured as (
-          insert into reading (building_id, marker_id, datum_id, rise_mm, entered_by)
-          select id, {marker["id"]}, datum_id, 250, 1 from built returning *)
-        insert into report (building_id, reading_id, marker_id, marker_mm, rise_mm, floor_mm, flood_mm, side)
-        select building_id, id, marker_id, 3000, 250, 3250, {FLOOD_MM}, 'at_or_above' from measured;
-        analyze building, reading, report;
-        """
-    sign = f"update report set signed_by = 1, signed_at = now() where marker_id = {marker['id']};"
-    run_sql(batch * (count // 1000) + sign)
 
 
 def correct_while_crews_work(surveyor):
@@ -209,14 +144,6 @@ def search_after_merging(surveyor, marker):
         assert len(call(surveyor, "GET", f"{path}?marker_id={marker['id']}")["items"]) == 200
 
 
-with open("server.log", "w") as log:
-    server = subprocess.Popen(
-        [os.environ["PROGRAM"]], env={**os.environ, "ADMIN_TOKEN": ADMIN}, stdout=log, stderr=log)
-    try:
-        wait_until_up()
-        token = call(ADMIN, "POST", "/accounts", {"name": "Sue", "role": "surveyor"})["token"]
-        run(token)
-        search_after_merging(token, correct_while_crews_work(token))
-    finally:
-        server.terminate()
-        server.wait()
+with serving() as token:
+    run(token)
+    search_after_merging(token, correct_while_crews_work(token))
