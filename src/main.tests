@@ -3,7 +3,7 @@ import json
 import keys
 import random
 import server/scenarios { Reply }
-import ./model { Action, ListedMarker, Model, foreign_entry }
+import ./model { Action, ListedFloor, ListedMarker, ListedReport, Model, ShownPlan, foreign_entry }
 import ./scenes { Practice, redrafted, refusal, test_keys, with_practice }
 
 with scenarios
@@ -26,21 +26,37 @@ fn send(practice: Practice, register: Model, action: Action) -> Reply? {
     :set_flood_level(house, flood) => practice.set_flood_level(house + 1, flood)
     :delete_reading(age) => practice.surveyor.delete("/readings/{register.reading_aged(age) + 1}")
     :delete_building(house) => practice.clerk.delete("/buildings/{house + 1}")
+    :propose(heights) =>
+      practice.propose(heights.map(((entry, height)) => (entry + 1, Int(height))))
+    :apply(age) | :look_and_apply(age) => {
+      plan = register.plan_aged(age)
+      practice.apply_stamp(plan + 1, register.stamp_seen(plan))
+    }
+    :discard(age) => practice.surveyor.delete("/relevelings/{register.plan_aged(age) + 1}")
   }
+}
+
+fn look_at_plan(practice: Practice, edit register: Model, plan: Int) {
+  if not register.has_plan(plan) { return }
+  register.look_at_plan(plan, practice.surveyor.get("/relevelings/{plan + 1}").text_at("stamp"))
 }
 
 // Takes the action on the server and in the model, and compares the reply.
 fn take_step(practice: Practice, edit register: Model, action: Action) {
   if action is :look(house) | :look_and_sign(house) { register.look(house) }
+  if action is :look_and_apply(age) {
+    look_at_plan(practice, edit register, register.plan_aged(age))
+  }
+
   reply = send(practice, register, action) else return
   if register.refusal(action) is some(expected) {
-    expect refusal(reply) == expected
+    expect (if reply.status() == 400 { "400" } else { refusal(reply) }) == expected
     return
   }
 
   expect reply.status() == match action {
-    :measure(_, _, _) => 201
-    :delete_marker(_) | :delete_reading(_) | :delete_building(_) => 204
+    :measure(_, _, _) | :propose(_) => 201
+    :delete_marker(_) | :delete_reading(_) | :delete_building(_) | :discard(_) => 204
     else => 200
   }
 
@@ -50,8 +66,14 @@ fn take_step(practice: Practice, edit register: Model, action: Action) {
       | :merge(_, _)
       | :merge_and_reinstate(_, _)
       | :retire(_)
-      | :set_flood_level(_, _) {
+      | :set_flood_level(_, _)
+      | :apply(_)
+      | :look_and_apply(_) {
     expect redrafted(reply) == counts
+  }
+
+  if action is :propose(_) {
+    register.look_at_plan(register.plan_aged(0), reply.text_at("stamp"))
   }
 }
 
@@ -65,6 +87,15 @@ fn compare_lists(practice: Practice, register: Model) {
   expect_list(practice, "/markers", register.listed_markers())
   expect_list(practice, "/buildings", register.listed_buildings())
   expect_list(practice, "/readings", register.listed_readings())
+  for plan in [register.plan_aged(0), register.plan_aged(1)] {
+    if register.has_plan(plan) { compare_plan(practice, register, plan) }
+  }
+}
+
+fn compare_plan(practice: Practice, register: Model, plan: Int) {
+  path = "/relevelings/{plan + 1}"
+  expect json.decode<ShownPlan>(practice.clerk.get(path).body) == register.shown_plan(plan)
+  expect_list(practice, "{path}/buildings", register.listed_floors(plan))
 }
 
 // A run is checked for these once, at its end, since they'd double its requests.
@@ -86,6 +117,9 @@ fn compare_histories_and_filters(practice: Practice, register: Model) {
   for status in ["draft", "current", "must_reissue", "superseded"] {
     expect_list(practice, "/reports?status={status}", reports.filter(row => row.status == status))
   }
+
+  expect_list(practice, "/relevelings", register.listed_plans())
+  for plan in register.listed_plans() { compare_plan(practice, register, plan.id - 1) }
 }
 
 fn listed_ids(practice: Practice, path: Str) -> List<Int> {
@@ -97,8 +131,30 @@ fn listed_markers(practice: Practice) -> List<ListedMarker> {
   json.decode<List<ListedMarker>>(practice.clerk.get("/markers").json_at("items"))
 }
 
+// Returns each measured building's floor and side, as its newest report has them.
+fn reported_floors(practice: Practice) -> Map<Int, (Int, Text)> {
+  reports = json.decode<List<ListedReport>>(practice.clerk.get("/reports").json_at("items"))
+  newest = reports.filter(report => report.replacement_id is none)
+  Map.of(newest, report => (report.building_id, (report.floor_mm, report.side)))
+}
+
+// Applying moves just the floors that the proposal listed, to where it said, or else moves none.
+fn expect_as_previewed(practice: Practice, id: Int, take_action: fn()) {
+  path = "/relevelings/{id}"
+  proposal = practice.clerk.get(path)
+  if proposal.status() == 404 or proposal.text_at("status") != "proposed" { return take_action() }
+  rows = json.decode<List<ListedFloor>>(practice.clerk.get("{path}/buildings").json_at("items"))
+  var floors = reported_floors(practice)
+  take_action()
+  if practice.clerk.get(path).text_at("status") == "applied" {
+    for row in rows { floors[row.building_id] = (row.floor_mm, row.side) }
+  }
+
+  expect reported_floors(practice) == floors
+}
+
 // The model could share a mistake with the server, so this goes by the server's replies alone.
-fn expect_no_harm(practice: Practice, action: Action, take_action: fn()) {
+fn expect_no_harm(practice: Practice, action: Action, newest_plan_id: Int, take_action: fn()) {
   retired = listed_markers(practice).filter(entry => entry.is_retired)
   match action {
     // A search for the corrected marker finds each report that the correction made untrue.
@@ -109,6 +165,8 @@ fn expect_no_harm(practice: Practice, action: Action, take_action: fn()) {
       found = listed_ids(practice, "{to_reissue}&marker_id={entry + 1}")
       expect listed_ids(practice, to_reissue).all(id => before.has(id) or found.has(id))
     }
+    :apply(age) | :look_and_apply(age) =>
+      expect_as_previewed(practice, newest_plan_id - age, take_action)
     else => take_action()
   }
 
@@ -130,7 +188,13 @@ fn compare_with_model(actions: [Action]) {
     opening: List<Action> = [:measure(0, 0, 1), :measure(1, 1, -1), :look_and_sign(0), :look(1)]
     var register = Model()
     for action in opening + actions {
-      expect_no_harm(practice, action, () => take_step(practice, edit register, action))
+      newest_plan_id = register.plan_aged(0) + 1
+      expect_no_harm(
+        practice,
+        action,
+        newest_plan_id,
+        () => take_step(practice, edit register, action),
+      )
       compare_lists(practice, register)
     }
 
@@ -278,5 +342,46 @@ test "the server agrees with the model over a long run" (seed: Seed) {
   set_time_limit(5m)
   var rng = random.new(seed), actions = List<Action>()
   for _ in 0..80 { actions.push(pick_action(edit rng)) }
+  compare_with_model(actions)
+}
+
+test "the server agrees with the model on which drafts a re-leveling withdraws" {
+  // The proposal restores the signed height. A new reading or flood level still needs a draft.
+  other_change: List<Action> = each(
+    [],
+    [:measure(0, 0, 1)],
+    [:set_flood_level(0, 1)],
+    [:merge(0, 2)],
+    [:measure(0, 1, 0), :delete_reading(0)],
+  )
+  survivor = if other_change.has(:merge(0, 2)) { 2 } else { 0 }
+  opening: List<Action> = [:correct(0, 0)]
+  closing: List<Action> = [:propose([(1, 1), (survivor, -1)]), :apply(0), :apply(0), :discard(0)]
+  compare_with_model(opening + other_change + closing)
+}
+
+// Most of its proposals name different entries on one zero level, so that they're accepted.
+fn pick_releveling_action(edit rng: random.Rng) -> Action {
+  age = rng.below(3) / 2
+  match rng.below(10) {
+    0..=3 => {
+      first = rng.below(3)
+      var heights = List<(model.Entry, model.Height)>()
+      for i in 0..=rng.below(3) { heights.push(((first + i) % 3, rng.between(-1, 1))) }
+      :propose(heights)
+    }
+    4..=6 => :apply(age)
+    7..=8 => :look_and_apply(age)
+    else => :discard(age)
+  }
+}
+
+test "the server agrees with the model over a long run with re-levelings" (seed: Seed) {
+  set_time_limit(10m)
+  var rng = random.new(seed), actions = List<Action>()
+  for i in 0..60 {
+    actions.push(if i % 3 == 0 { pick_releveling_action(edit rng) } else { pick_action(edit rng) })
+  }
+
   compare_with_model(actions)
 }

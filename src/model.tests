@@ -12,7 +12,12 @@ pub const foreign_entry = 3
 // How many readings have been entered since this one.
 pub type Age = Int where 0 <= it <= 4
 
-// The surveyor signs the report that they last looked at, however long ago that was.
+// How many re-levelings have been proposed since this one.
+pub type PlanAge = Int where 0 <= it <= 1
+pub type NewHeights = List<(Entry, Height)> where it.size <= 3
+
+// The surveyor signs the report that they last looked at, however long ago that was. They apply a
+// re-leveling in the same way.
 pub type Action =
   | measure(House, Entry, Height)
   | look(House)
@@ -26,6 +31,10 @@ pub type Action =
   | set_flood_level(House, Height)
   | delete_reading(Age)
   | delete_building(House)
+  | propose(NewHeights)
+  | apply(PlanAge)
+  | look_and_apply(PlanAge)
+  | discard(PlanAge)
 
 data Marker { height: Int, into: Int? = none, is_retired: Bool = false, is_deleted: Bool = false }
 
@@ -41,11 +50,21 @@ data Building {
   is_deleted: Bool = false,
 }
 
+// `seen` is what it showed when the surveyor read `stamp`, and `record` is what applying it did.
+data Plan {
+  heights: NewHeights,
+  seen: Effect = Effect {},
+  stamp: Text = "",
+  record: Effect? = none,
+  is_discarded: Bool = false,
+}
+
 pub type Model {
   markers: List<Marker>,
   buildings: List<Building>,
   readings: List<Reading> = [],
   changes: List<ListedChange> = [],
+  plans: List<Plan> = [],
   report_ids: Set<Int> = Set(),
 }
 
@@ -93,6 +112,9 @@ pub fn Model.refusal(self, action: Action) -> Str? {
     :delete_building(house) => @unless_standing(house)
       else refuse_if(@has_reading(reading => reading.house == house), "409 building_in_use")
     :look(_) => none
+    :propose(heights) => @unless_proposable(heights)
+    :apply(age) | :look_and_apply(age) => @unless_applicable(@plan_aged(age))
+    :discard(age) => @unless_unapplied(@plan_aged(age))
   }
 }
 
@@ -130,6 +152,28 @@ fn Model.unless_signable(self, house: Int) -> Str? {
     else refuse_if(building.draft != some(seen), "409 draft_changed")
 }
 
+fn Model.unless_proposable(self, heights: NewHeights) -> Str? {
+  entries = heights.map(((entry, _)) => entry)
+  is_repeated = entries.any(entry => entries.count(other => other == entry) > 1)
+  if entries.is_empty() or is_repeated { return "400" }
+  for entry in entries {
+    if @unless_listed(entry) is some(refusal) { return refusal }
+  }
+
+  refuse_if(entries.size > 1 and entries.has(foreign_entry), "409 different_datums")
+}
+
+fn Model.unless_unapplied(self, plan: Int) -> Str? {
+  if not @has_plan(plan) { return "404 no_such_releveling" }
+  refuse_if(@plans[plan].record is not none, "409 already_applied")
+}
+
+fn Model.unless_applicable(self, plan: Int) -> Str? {
+  @unless_unapplied(plan)
+    else refuse_if(@is_void(plan), "409 releveling_void")
+    else refuse_if(@effect(plan) != @plans[plan].seen, "409 preview_changed")
+}
+
 // ## What an action does
 
 pub fn Model.look(edit self, house: Int) {
@@ -149,10 +193,7 @@ pub fn Model.apply(edit self, action: Action) {
       building.signed.push(building.seen else panic("signing nothing is refused"))
       building.draft = none
     }
-    :correct(entry, height) => {
-      @record(entry, "corrected", height)
-      @markers[entry].height = height
-    }
+    :correct(entry, height) => @correct(entry, height)
     :merge(a, b) | :merge_and_reinstate(a, b) => {
       @record(a, "merged", @markers[b].height, merged_into: b + 1)
       @markers[a].into = b
@@ -165,12 +206,31 @@ pub fn Model.apply(edit self, action: Action) {
     :set_flood_level(house, flood) => @buildings[house].flood = flood
     :delete_reading(age) => @readings[@reading_aged(age)].is_deleted = true
     :delete_building(house) => @buildings[house].is_deleted = true
+    :propose(heights) => @plans.push(Plan { heights })
+    :apply(age) | :look_and_apply(age) => {
+      plan = @plan_aged(age)
+      @plans[plan].record = @plans[plan].seen
+      for (entry, height) in copy @plans[plan].heights { @correct(entry, height, plan + 1) }
+    }
+    :discard(age) => @plans[@plan_aged(age)].is_discarded = true
   }
 }
 
-fn Model.record(edit self, entry: Int, kind: Str, to_mm: Int, merged_into: Int? = none) {
-  from_mm = @markers[entry].height
-  @changes.push(ListedChange { marker_id: entry + 1, kind, from_mm, to_mm, merged_into })
+fn Model.correct(edit self, entry: Int, height: Int, releveling_id: Int? = none) {
+  @record(entry, "corrected", height, releveling_id: releveling_id)
+  @markers[entry].height = height
+}
+
+fn Model.record(
+  edit self,
+  entry: Int,
+  kind: Str,
+  to_mm: Int,
+  merged_into: Int? = none,
+  releveling_id: Int? = none,
+) {
+  (marker_id, from_mm) = (entry + 1, @markers[entry].height)
+  @changes.push(ListedChange { marker_id, kind, from_mm, to_mm, merged_into, releveling_id })
 }
 
 // Returns the figures of the building's newest reading, unless a signed report already has them.
@@ -252,6 +312,7 @@ pub data ListedChange is Json {
   from_mm: Int,
   to_mm: Int,
   merged_into: Int?,
+  releveling_id: Int?,
 }
 
 pub fn Model.listed_changes(self) -> List<ListedChange> { @changes }
@@ -364,4 +425,124 @@ fn Model.crossing(self, house: Int) -> ListedCrossing? {
 
 pub fn Model.crossings(self) -> List<ListedCrossing> {
   rows(house_count).filter_map(house => @crossing(house))
+}
+
+// ## Re-levelings
+
+// It's negative if there haven't been that many proposals.
+pub fn Model.plan_aged(self, age: PlanAge) -> Int { @plans.size - 1 - age }
+
+pub fn Model.has_plan(self, plan: Int) -> Bool { plan >= 0 and not @plans[plan].is_discarded }
+
+pub fn Model.look_at_plan(edit self, plan: Int, stamp: Str) {
+  @plans[plan].seen = @effect(plan)
+  @plans[plan].stamp = stamp
+}
+
+pub fn Model.stamp_seen(self, plan: Int) -> Text {
+  if plan < 0 { "" } else { @plans[plan].stamp }
+}
+
+fn Model.is_void(self, plan: Int) -> Bool {
+  @plans[plan].heights.any(((entry, _)) => @unless_listed(entry) is not none)
+}
+
+pub data ListedShift is Json { marker_id: Int, from_mm: Int?, to_mm: Int }
+
+pub data ListedFloor is Json {
+  building_id: Int,
+  marker_id: Int,
+  old_floor_mm: Int,
+  floor_mm: Int,
+  flood_mm: Int,
+  side: Text,
+  draft: Text,
+  signed_report_id: Int?,
+  report_status: Text?,
+  crosses: Bool,
+}
+
+data Effect { shifts: List<ListedShift> = [], floors: List<ListedFloor> = [] }
+
+// Makes the corrections one by one in a copy of the register, and sees which floors have moved.
+fn Model.effect(self, plan: Int) -> Effect {
+  if @plans[plan].record is some(record) { return record }
+  is_void = @is_void(plan)
+  shifts = @plans[plan].heights.map(((entry, to_mm)) => ListedShift {
+    marker_id: entry + 1,
+    from_mm: if is_void { none } else { @markers[entry].height },
+    to_mm,
+  })
+
+  if is_void { return Effect { shifts } }
+
+  var after = copy self
+  for (entry, height) in @plans[plan].heights {
+    after.apply(:correct(entry, height))
+    _ = after.redraft(house => -1 - house)
+  }
+
+  Effect { shifts, floors: rows(house_count).filter_map(house => @moved_floor(after, house)) }
+}
+
+fn Model.moved_floor(self, after: Model, house: Int) -> ListedFloor? {
+  (reports, later_reports) = (@reports_on(house), after.reports_on(house))
+  (was, now) = (try reports.last(), try later_reports.last())
+  if was.floor_mm == now.floor_mm { return none }
+  signed = reports.filter(report => report.status != "draft")
+  ListedFloor {
+    building_id: house + 1,
+    marker_id: @survivor(now.marker_id - 1) + 1,
+    old_floor_mm: was.floor_mm,
+    floor_mm: now.floor_mm,
+    flood_mm: now.flood_mm,
+    side: now.side,
+    draft: match (was.status == "draft", now.status == "draft") {
+      (false, _) => "prepared"
+      (true, true) => "recomputed"
+      (true, false) => "withdrawn"
+    },
+    signed_report_id: signed.last()?.id,
+    report_status: signed.last()?.status,
+    crosses: signed.last() is some(report) and report.side != now.side,
+  }
+}
+
+pub fn Model.listed_floors(self, plan: Int) -> List<ListedFloor> {
+  reports = @reports()
+  @effect(plan).floors.map(floor => {
+    signed = reports.first_where(report => some(report.id) == floor.signed_report_id)
+    ListedFloor { ..copy floor, report_status: signed?.status }
+  })
+}
+
+pub data Counts is Json { prepared: Int, recomputed: Int, withdrawn: Int }
+
+pub data ShownPlan is Json { markers: List<ListedShift>, drafts: Counts, crossed: Int }
+
+pub fn Model.shown_plan(self, plan: Int) -> ShownPlan {
+  effect = @effect(plan)
+  [prepared, recomputed, withdrawn] = ["prepared", "recomputed", "withdrawn"].map(
+    step => effect.floors.count(floor => floor.draft == step)
+  ) else panic("there are three")
+  ShownPlan {
+    markers: effect.shifts,
+    drafts: Counts { prepared, recomputed, withdrawn },
+    crossed: effect.floors.count(floor => floor.crosses),
+  }
+}
+
+pub data ListedPlan is Json { id: Int, status: Text }
+
+pub fn Model.listed_plans(self) -> List<ListedPlan> {
+  rows(@plans.size).filter(plan => @has_plan(plan)).map(plan => ListedPlan {
+    id: plan + 1,
+    status: if @plans[plan].record is not none {
+      "applied"
+    } else if @is_void(plan) {
+      "void"
+    } else {
+      "proposed"
+    },
+  })
 }

@@ -126,8 +126,11 @@ pub fn Practice.floors_of(self, releveling: Reply, query: Str = "") -> Reply {
 
 // Applies a proposal as it was when it was read.
 pub fn Practice.apply(self, proposal: Reply) -> Reply {
-  body = json.object().put("stamp", proposal.text_at("stamp")).finish()
-  @surveyor.post("/relevelings/{proposal.int_at("id")}/apply", body)
+  @apply_stamp(proposal.int_at("id"), proposal.text_at("stamp"))
+}
+
+pub fn Practice.apply_stamp(self, releveling: Int, stamp: Str) -> Reply {
+  @surveyor.post("/relevelings/{releveling}/apply", json.object().put("stamp", stamp).finish())
 }
 
 pub fn Practice.discard(self, releveling: Reply) -> Reply {
