@@ -1,4 +1,5 @@
 import keys
+import tasks
 import server/scenarios { Reply }
 import server/test_db
 import ./scenes { Practice, redrafted, refusal, test_keys, with_practice }
@@ -327,5 +328,114 @@ test "a line of history that no re-leveling made has no releveling_id" {
   with_practice(practice => {
     _ = practice.correct(practice.add_marker(3000), 2900)
     expect not practice.crew.get("/markers/1/history").contains("releveling_id")
+  })
+}
+
+// ## Races and failures
+
+test "a re-leveling that races other work does what its preview showed, or nothing" {
+  set_time_limit(5m)
+  (rival, delay) = (each(0..4), each(0ms, 200ms))
+  with_practice(practice => {
+    proposal = propose_for_town(practice)
+    previewed = fields(practice.floors_of(proposal), "building_id floor_mm draft signed_report_id")
+    replies = simulate(only: [], () => tasks.map_index(2, i => {
+      if i == 0 { return practice.apply(proposal) }
+      scenarios.wait(delay)
+      match rival {
+        0 => practice.sign_revision(4, 1)
+        1 => practice.measure(5, marker_a, 0)
+        2 => practice.surveyor.delete("/markers/{marker_d}")
+        else => practice.discard(proposal)
+      }
+    }))
+
+    if replies[0].status() == 200 {
+      expect replies[1].status() == [409, 201, 204, 409][rival]
+      expect heights_of(practice)[..2] == ["2920", "2050"]
+      expect fields(practice.floors_of(proposal), "building_id floor_mm draft signed_report_id")
+        == previewed
+    } else {
+      expect replies[1].status() == [200, 201, 204, 204][rival]
+      expect refusal(replies[0])
+        == [
+          "409 preview_changed",
+          "409 preview_changed",
+          "409 releveling_void",
+          "404 no_such_releveling",
+        ][rival]
+      expect heights_of(practice)[..2] == ["3000", "2000"]
+    }
+  })
+}
+
+test "of two surveyors who apply the same proposal at once, or overlapping ones, one succeeds" {
+  set_time_limit(5m)
+  is_same = each(true, false)
+  with_practice(practice => {
+    first = propose_for_town(practice)
+    second = if is_same { first } else { practice.propose([(marker_b, 1900)]) }
+    colleague = Practice { ..copy practice, surveyor: scenes.hire("sam", "surveyor") }
+    replies = simulate(only: [], () => tasks.map_index(2, i => {
+      if i == 0 { practice.apply(first) } else { colleague.apply(second) }
+    }))
+
+    expect replies.filter(reply => reply.status() != 200).map(reply => refusal(reply))
+      == [if is_same { "409 already_applied" } else { "409 preview_changed" }]
+    expect practice.crew.get("/markers/{marker_b}/history").int_at("items.size") == 1
+  })
+}
+
+test "whatever fails, a re-leveling is saved whole or not at all, and a retry doesn't repeat it" {
+  set_time_limit(10m)
+  with_practice(practice => {
+    proposal = propose_for_town(practice)
+    surveyor = practice.surveyor.with_header("idempotency-key", "k")
+    retrying = Practice { ..copy practice, surveyor }
+
+    _ = simulate(() => retrying.apply(proposal))
+    state = (
+      practice.reread(proposal).text_at("status"),
+      heights_of(practice).join(" "),
+      practice.clerk.get("/reports?status=must_reissue").int_at("items.size"),
+    )
+    expect state is ("proposed", "3000 2000 3010 500", 0) | ("applied", "2920 2050 3010 500", 3)
+
+    expect counts(retrying.apply(proposal)) == [3, 1, 0, 2]
+    expect practice.crew.get("/markers/{marker_d}/history").int_at("items.size") == 1
+  })
+}
+
+test "a read that races the applying sees the proposal or its record, and never a mix" {
+  set_time_limit(5m)
+  delay = 200ms * each(0..16)
+  with_practice(practice => {
+    proposal = propose_for_town(practice)
+    scenarios.set_peer("sql", :slow(100ms))
+    replies = tasks.map_index(3, i => {
+      if i == 0 { return practice.apply(proposal) }
+      scenarios.wait(delay)
+      if i == 1 { practice.reread(proposal) } else { practice.floors_of(proposal) }
+    })
+
+    expect replies[1].body == proposal.body or replies[1].body == replies[0].body
+    expect fields(replies[2], "floor_mm") == ["3170", "3420", "3200", "3230"]
+  })
+}
+
+// A read that waited for a turn would have crews wait for it in theirs.
+test "a read takes no turn" {
+  path = each("/relevelings", "/relevelings/1", "/relevelings/1/buildings")
+  with_practice(practice => {
+    proposal = propose_for_town(practice)
+    scenarios.set_peer("sql", :slow(100ms))
+    ends = tasks.map_index(2, i => {
+      scenarios.wait(800ms * i)
+      reply = if i == 0 { practice.apply(proposal) } else { practice.surveyor.get(path) }
+      expect reply.status() == 200
+      Clock.now()
+    })
+
+    expect ends[1] < ends[0]
   })
 }
