@@ -20,9 +20,10 @@ import ./readings
 import ./relevelings
 import ./reports
 
-// No other route gets around the claims of these two.
+// No other route gets around the claims of these three.
 claim never uses access.draft_to_sign except [reports.sign]
 claim never uses access.edit_readings except [readings.add_reading]
+claim never uses access.edit_moved_floors except [relevelings.apply]
 
 fn add_routes(edit router: http.Router<Who>) {
   accounts.add_routes(edit router)

@@ -148,6 +148,10 @@ type NewHeights = List<NewHeight> where 1 <= it.size <= 500, "must have 1 to 500
 data Proposal is Json { reason: Line, markers: NewHeights }
 
 fn propose(surveyor: Surveyor, edit tx: Tx, proposal: Proposal) -> Created<Releveling> {
+  // Proposing opens no marker, history or draft for writing.
+  claim access.edit_markers never called and access.edit_history never called
+  claim drafts.refresh never called
+
   marker_ids = proposal.markers.map(item => item.marker_id.value)
   if Set.of(marker_ids).size < marker_ids.size {
     fail error.bad_request("A marker can only be named once.")
@@ -182,6 +186,20 @@ fn discard(surveyor: Surveyor, edit tx: Tx, id: Id<Relevelings>) {
 data Approval is Json { stamp: Text }
 
 fn apply(surveyor: Surveyor, edit tx: Tx, id: Id<Relevelings>, approval: Approval) -> Releveling {
+  // Only what this transaction has found to be a proposal with the surveyor's stamp is carried out.
+  claim before carry_out(_, _, approved) {
+    any show_releveling(_, _, found_id) returned found {
+      found_id == id
+        and found == approved
+        and found.status is :proposed
+        and found.stamp == approval.stamp
+    }
+  }
+
+  // Nothing else that it does changes the register.
+  claim never uses access.edit_markers except [carry_out]
+  claim never uses drafts.refresh except [carry_out]
+
   office = surveyor.in_office()
   shown = show_releveling(office, edit tx, id)
   if shown.status is :applied { fail error.conflict(code: "already_applied") }
