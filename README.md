@@ -4,7 +4,8 @@ A surveyor's register of benchmarks and building elevation reports, as an HTTP s
 Crews enter how far each floor is above a marker, and the surveyor signs a report that compares the
 floor with the town's flood level. When a marker is corrected or merged, drafts are recomputed and
 signed reports get replacements, in the same transaction. Clerks list the reports to reissue, and
-the buildings that crossed the flood level. NOTES.md has the rules.
+the buildings that crossed the flood level. A re-leveling corrects many markers at once, after the
+surveyor has read what it would do. NOTES.md has the rules.
 
 ## Running it
 It needs Postgres 14 or later. `stet build` writes the program to tmp/main.
@@ -84,6 +85,18 @@ A *datum* is a zero level, such as NAVD88.
 - Merging a retired entry into a live one gets a 409 with `marker_retired`, if nothing else refuses
   it. Retire the survivor first, or send `"reinstate": true` to put the marker back into use. That
   field does nothing in any other merge.
+- A re-leveling's `status` is `proposed`, `applied` or `void`. Reading one gives its `markers`, each
+  with `from_mm` and `to_mm`, the counts of `drafts`, how many buildings `crossed`, a `stamp`,
+  `applied_by` and `applied_at`. A proposal shows what applying it now would do. It's `void`, with
+  no rows and no `from_mm`, once one of its markers is deleted or merged into another.
+- Its `buildings` are those whose floor moves. A row has `building_id`, `address`, `marker_id`,
+  `old_floor_mm`, `floor_mm`, `flood_mm`, the new `side`, what happens to the `draft`, and the newest
+  signed report's `signed_report_id` and `report_status`. It `crosses` if that report has the other
+  side. Once the re-leveling is applied, only `report_status` changes, so
+  `?report_status=must_reissue` lists what's left to reissue.
+- Applying gets a 409 with `already_applied`, `releveling_void` or `preview_changed`, in that order.
+  After the last, read the proposal again for its new stamp. Each marker gets a `corrected` line of
+  history with a `releveling_id`, which other lines leave out. An applied one can't be deleted.
 - A list is `{"items": […], "next": …}`, with up to 200 items. Pass `next` as `?after` for more.
 - A filter that a route doesn't have is ignored.
 - A refusal is `{"error": …}`. One that the register makes also has a `code`, such as a 409 with
@@ -95,7 +108,8 @@ A *datum* is a zero level, such as NAVD88.
 Changes to the register take turns, so others wait while a correction runs. Reads don't, unless
 waiting changes have used up the server's connections (SQL_POOL). A change has to finish within
 a request's 30 seconds, or it's rolled back. A correction that replaced 20,000 signed reports took
-6 seconds on four cores, with crews at work.
+6 seconds on four cores, with crews at work. Applying a re-leveling of that size, on 500 markers,
+took 8 or 9 seconds. Proposing it, which also takes a turn, and each read took under a second.
 
 ## How it's checked
 The numbers are those of the rules in NOTES.md.
@@ -122,6 +136,11 @@ These hold for all inputs. No proof sees what a SQL statement does, so each stop
   retired duplicate and a live survivor, unless the request has `"reinstate": true` (10,
   src/corrections.stet). What its statements find and save, that other merges go through, and that
   no other route reinstates a marker, are only tested.
+- A re-leveling is only carried out after finding it to be `proposed`, with the stamp that the
+  request has (11 and 12, src/relevelings.stet). No other route can open its record's rows for
+  writing. Proposing opens no marker or history for writing, and refreshes no draft (12). Working out
+  the status, the preview and the stamp, what's then saved, and that a valid stamp is accepted, are
+  only tested. That the counts of drafts come out as previewed is checked on every call.
 
 ### Checked by the database
 These are checked at each commit, whoever makes it (src/database.stet), and src/database.tests tries
@@ -139,11 +158,15 @@ to break them by plain SQL.
 - A marker isn't corrected, merged or retired without a line of history, and a new line has to fit
   the marker and the line before it. A line is never changed, and is deleted only with the marker.
   A merge isn't undone (8).
+- A re-leveling isn't marked as applied without one line of history for each of its markers, with
+  its heights, and no line names a proposal (11, 12).
+- An applied re-leveling and its rows aren't changed, added to or deleted (13).
 
 The database can't tell who is at the keyboard, or what they saw. Someone who can write to it
 directly can still sign in a surveyor's name, delete a draft and reuse its id, or add a line of
 history with a made-up reason, author or first height. They can also merge a retired entry into a
-live one, since `reinstate` isn't stored. Whoever owns the tables can drop the rules.
+live one, since `reinstate` isn't stored, or apply a re-leveling with made-up rows. Whoever owns the
+tables can drop the rules.
 
 ### Only tested
 - **Against a plain model** (src/model.tests), on generated and hand-written runs of readings,
@@ -154,11 +177,16 @@ live one, since `reinstate` isn't stored. Whoever owns the tables can drop the r
   of all of a marker's entries and no others (8, 9). Apart from the model, each run checks that a
   search finds every report that a correction made untrue (9), and that an entry stays retired
   until it's reinstated (10).
+- **Re-levelings,** in the same runs, with fresh and stale stamps. The model works out a preview by
+  making separate corrections in a copy of the register, and refuses a stamp exactly when the preview
+  differs. Apart from the model, each run checks that applying moves just the floors that were
+  listed, to where they were listed, or else moves none (11).
 - **Access:** who may call each route, including routes that are added later, that a crew member's
   token and the admin's can't tell whether a report has been signed, that no token is stored, and
   that nothing is saved with a token once it has been revoked or replaced.
 - **Input:** a fraction of a millimeter, or a height beyond 10 km, is refused wherever it's sent.
-- **Races,** in a few orders each, and crashes and retries during a correction. test/largest.py runs
-  the built server with 600 signed reports on one marker, and then corrects one with 20,000 while
-  crews enter readings. It merges that one, and checks that searching it is about as quick as
-  listing every row. It needs psql.
+- **Races,** in a few orders each, and crashes and retries during a correction or a re-leveling.
+  test/largest.py runs the built server with 600 signed reports on one marker, and then corrects one
+  with 20,000 while crews enter readings. It merges that one, and checks that searching it is about
+  as quick as listing every row. test/releveling.py times the reads and the applying of a
+  re-leveling with 500 markers and 20,000 signed reports. Both need psql.
