@@ -109,7 +109,7 @@ Changes to the register take turns, so others wait while a correction runs. Read
 waiting changes have used up the server's connections (SQL_POOL). A change has to finish within
 a request's 30 seconds, or it's rolled back. A correction that replaced 20,000 signed reports took
 6 seconds on four cores, with crews at work. Applying a re-leveling of that size, on 500 markers,
-took 8 or 9 seconds. Proposing it, which also takes a turn, and each read took under a second.
+took about a third longer. Proposing it, which also takes a turn, and each read took under a second.
 
 ## How it's checked
 The numbers are those of the rules in NOTES.md.

@@ -196,7 +196,7 @@ fn apply(surveyor: Surveyor, edit tx: Tx, id: Id<Relevelings>, approval: Approva
     }
   }
 
-  // Nothing else that it does changes the register.
+  // Nothing else that it does changes a marker or a draft.
   claim never uses access.edit_markers except [carry_out]
   claim never uses drafts.refresh except [carry_out]
 
