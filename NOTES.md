@@ -1,14 +1,16 @@
 # Notes
 
 ## Open questions about the spec
-None.
+- The ticket on addresses has the register show a corrected address "wherever it shows that
+  building's address". That clashes with rules 1 and 13, which were kept: a signed report and the
+  record of an applied re-leveling go on showing the address that they had. Is that what was meant?
 
 ## Rules that must always hold
 1. A signed report never changes, and is never deleted.
 2. A signed report is superseded by at most one replacement.
-3. No report goes out of date unnoticed: when a height behind it changes, a draft is recomputed, and
-   a signed report gets a replacement, at the same moment.
-4. Only a surveyor's token signs, and it signs only the figures that the surveyor saw.
+3. No report goes out of date unnoticed: when its address or a height behind it changes, a draft is
+   recomputed, and a signed report gets a replacement, at the same moment.
+4. Only a surveyor's token signs, and it signs only the address and figures that the surveyor saw.
 5. Heights are exact in whole millimeters: a floor is its marker's height plus the reading.
 6. Heights from different zero levels are never mixed, by a merge, by a re-leveling or in a report.
 7. A marker can't be deleted while any reading depends on it.
@@ -22,10 +24,16 @@ None.
 12. A proposal changes no marker, report, crossing or history until it's applied, and it's applied at
     most once.
 13. The record of an applied re-leveling never changes.
+14. Correcting an address changes no height, reading or flood level, and nothing about any other
+    building. It never makes a building cross the flood level.
+15. A building that has been measured can get a report with its corrected address without being
+    measured again.
 
 ## Other rules
 - A height or a reading is within 10 km of zero, and one with a fraction of a millimeter is refused.
-- Names have up to 200 characters, and addresses and reasons 500. None can be edited.
+- Names have up to 200 characters, and addresses and reasons 500. Only an address can be edited.
+- An address is kept exactly as sent, so a difference of capitals or spaces alone is a correction.
+- A crossing shows its building's address as it is today, whatever its two reports show.
 - Datums' names are unique, ignoring case and the spaces around them. "NAVD 88" and "NAVD88" are two
   datums, and a datum can't be deleted. Markers' names and buildings' addresses needn't be unique.
 - A floor that's exactly at the flood level isn't `below` it.
@@ -54,9 +62,11 @@ None.
 - A building is in the list of crossings once, with its latest crossing.
 - A proposal's first unknown or merged marker refuses it, before its zero levels are compared.
 - A proposal can't be edited. Any surveyor may apply or discard it, and several may name one marker.
-- A stamp goes by what the proposal and its rows show. So it's good again if a change is undone, and
-  a new reading that leaves a building's row as it was doesn't spoil it. It fits no other proposal.
-- No re-leveling prevents a deletion. An applied one keeps its stamp, and a deleted building's address.
+- A stamp goes by what the proposal and its rows show. So correcting a row's address spoils it, it's
+  good again if a change is undone, and a new reading that leaves a building's row as it was doesn't
+  spoil it. It fits no other proposal.
+- No re-leveling prevents a deletion. An applied one keeps its stamp, and each address as it was
+  then, even if the building is later corrected or deleted.
 - Once a token has been revoked or replaced, nothing more is saved with it. A change that was still
   waiting for its turn gets 401.
 - An account's role never changes. Someone who takes on another role gets another account.
