@@ -432,5 +432,46 @@ pub Migrations is db.Schema {
             and new.to_mm = releveling.to_mm[array_position(releveling.marker_ids, new.marker_id)])
         """,
     ),
+    // A report keeps its own copy of the address. No address has changed yet, so each report gets
+    // the one that it has always shown. The rules would refuse that for a signed one, so they're
+    // off for this transaction, which has the table to itself. An older build would show the
+    // building's address on a signed report, so it mustn't start.
+    db.step(
+      "copy_address_to_reports",
+      """
+        alter table report add address text, disable trigger user;
+        update report set address = building.address from building where building.id = report.building_id;
+        alter table report alter address set not null, enable trigger user
+        """,
+    ).block_rollback(),
+    db_rules.on_update(
+      "new_address_gets_a_new_revision",
+      "report",
+      "new.revision > old.revision or new.address = old.address",
+    ),
+    // This is the earlier rule with the address added. A second rule would slow every correction.
+    db_rules.always(
+      "newest_report_is_up_to_date_2",
+      "building",
+      """
+        not exists (select 1 from reading where reading.building_id = building.id)
+        or exists (
+          select 1 from report
+          join reading on reading.id = report.reading_id
+          join marker on marker.id = reading.marker_id
+          where report.building_id = building.id and reading.building_id = building.id
+            and report.address = building.address
+            and report.marker_mm = marker.height_mm
+            and report.rise_mm = reading.rise_mm
+            and report.flood_mm = building.flood_mm
+            and not exists (
+              select 1 from report later
+              where later.building_id = building.id and later.replaces = report.id)
+            and not exists (
+              select 1 from reading newer
+              where newer.building_id = building.id and newer.id > reading.id))
+        """,
+    ),
+    db_rules.drop("newest_report_is_up_to_date"),
   ]
 }

@@ -27,9 +27,9 @@ const clerk_id = 3
 fn copy_first_report(replaces: Int?, is_signed: Bool = true) -> Text {
   attempt("""
     insert into report (building_id, reading_id, marker_id, marker_mm, rise_mm, floor_mm, flood_mm,
-      side, signed_by, signed_at, replaces)
+      side, address, signed_by, signed_at, replaces)
     select building_id, reading_id, marker_id, marker_mm, rise_mm, floor_mm, flood_mm,
-      side, case when {is_signed} then 1 end, case when {is_signed} then now() end, {replaces}
+      side, address, case when {is_signed} then 1 end, case when {is_signed} then now() end, {replaces}
     from report where id = 1
     """)
 }
@@ -65,8 +65,9 @@ test "the database keeps a building's reports in one chain" {
 const signed_loop: Sql = """
   do $$ begin
     insert into report (id, replaces, building_id, reading_id, marker_id, marker_mm, rise_mm,
-      floor_mm, flood_mm, side)
-    select 50, 50, building_id, reading_id, marker_id, marker_mm, rise_mm, floor_mm, flood_mm, side
+      floor_mm, flood_mm, side, address)
+    select 50, 50, building_id, reading_id, marker_id, marker_mm, rise_mm, floor_mm, flood_mm, side,
+      address
     from report where id = 1;
     update report set signed_by = 1, signed_at = now() where id = 50;
   end $$
@@ -89,8 +90,9 @@ test "the database takes a replacement exactly when its id is higher" {
     _ = practice.issue(practice.survey(practice.add_marker(3000), 250))
     outcome = attempt("""
       insert into report (id, replaces, building_id, reading_id, marker_id, marker_mm, rise_mm,
-        floor_mm, flood_mm, side)
-      select {id}, id, building_id, reading_id, marker_id, marker_mm, rise_mm, floor_mm, flood_mm, side
+        floor_mm, flood_mm, side, address)
+      select {id}, id, building_id, reading_id, marker_id, marker_mm, rise_mm, floor_mm, flood_mm, side,
+        address
       from report
       """)
     expect if id > 1 { outcome == "saved" } else { outcome.contains("replaces_an_older_report") }
@@ -126,6 +128,21 @@ test "the database won't change a draft's figures without a new revision" {
       """)
       == "saved"
     expect attempt("update report set revision = 1").contains(rule)
+  })
+}
+
+test "the database won't give a report any address but its building's" {
+  with_practice(practice => {
+    building = practice.survey(practice.add_marker(3000), 250)
+    expect attempt("update report set address = 'x', revision = 2")
+      .contains("newest_report_is_up_to_date")
+
+    // This one is superseded, so only its signature holds its address.
+    _ = practice.issue(building)
+    _ = practice.set_flood_level(building, 3300)
+    _ = practice.issue(building)
+    expect attempt("update report set address = 'x' where id = 1")
+      .contains("signed_report_is_final")
   })
 }
 
@@ -204,7 +221,12 @@ test "the database refuses a change that leaves a report out of date" {
     marker = practice.add_marker(3000)
     _ = practice.issue(practice.survey(marker, 250))
     rule = "newest_report_is_up_to_date"
-    expect attempt("update marker set height_mm = 3001").contains(rule)
+    expect attempt("""
+      with corrected as (update marker set height_mm = 3001)
+      insert into marker_change (marker_id, kind, from_mm, to_mm, reason, made_by)
+      values (1, 'corrected', 3000, 3001, 'x', {surveyor_id})
+      """)
+      .contains(rule)
     expect attempt("update building set flood_mm = 3201").contains(rule)
     expect attempt("""
       insert into reading (building_id, marker_id, datum_id, rise_mm, entered_by)
@@ -479,6 +501,7 @@ test "a register from before the rules on signatures and history goes on working
   test_db.run(main.main, steps_of_first_release, inserts: [rows_of_first_release], () => {
     practice = open_practice()
     expect attempt("delete from marker_change").contains("history_is_kept")
+    expect [1, 2].map(id => practice.clerk.get("/reports/{id}").text_at("address")) == ["x", "x"]
     expect redrafted(practice.correct(1, 2900)) == [0, 1, 0]
     expect practice.sign(practice.newest_report(1)).int_at("floor_mm") == 3150
     expect practice.status_of(1) == "superseded"

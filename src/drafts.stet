@@ -59,7 +59,7 @@ fn refresh_batch(edit tx: Tx, building_ids: [Int], edit counts: Redrafted) {
 fn save(edit tx: Tx, drafts: [Draft]) {
   _ = tx.insert_all(access.edit_drafts(), drafts, on_conflict: """
     (building_id) where signed_at is null do update set
-      reading_id = excluded.reading_id, marker_id = excluded.marker_id,
+      address = excluded.address, reading_id = excluded.reading_id, marker_id = excluded.marker_id,
       marker_mm = excluded.marker_mm, rise_mm = excluded.rise_mm, flood_mm = excluded.flood_mm,
       floor_mm = excluded.floor_mm, side = excluded.side, revision = report.revision + 1
     """)
@@ -72,7 +72,7 @@ fn load_facts(edit tx: Tx, building_ids: [Int]) -> Map<Int, Basis> {
   rows = tx.all<Facts>("""
     select distinct on (reading.building_id) reading.building_id, reading.id as reading_id,
       marker.survivor_id as marker_id, marker.height_mm as marker_mm, reading.rise_mm,
-      building.flood_mm
+      building.flood_mm, building.address
     from {access.readings()}
     join {access.buildings()} on building.id = reading.building_id
     join {access.markers()} on marker.id = reading.marker_id

@@ -6,6 +6,7 @@ import ./heights { Millimeters }
 
 // The facts that a report rests on.
 pub data Basis is Row {
+  address: Text,
   reading_id: Int,
   marker_id: Int,
   marker_mm: Millimeters,
@@ -21,9 +22,10 @@ pub fn next_step(facts: Basis?, signed: Basis?, draft: Basis?) -> Step {
   // A draft is left exactly when there's something to report that no signed report already says.
   claim draft_after(result, draft) == if says_the_same(signed, facts) { none } else { facts }
 
-  // The newest report never has the wrong floor or the wrong flood level.
+  // The newest report never has the wrong address, floor or flood level.
   claim if facts is some(now) {
     (draft_after(result, draft) else signed) is some(newest)
+      and newest.address == now.address
       and newest.marker_mm + newest.rise_mm == now.marker_mm + now.rise_mm
       and newest.flood_mm == now.flood_mm
   }
@@ -53,6 +55,7 @@ spec fn draft_after(step: Step, draft: Basis?) -> Basis? {
 spec fn says_the_same(signed: Basis?, facts: Basis?) -> Bool {
   signed is some(report)
     and facts is some(now)
+    and report.address == now.address
     and report.reading_id == now.reading_id
     and report.marker_mm == now.marker_mm
     and report.rise_mm == now.rise_mm

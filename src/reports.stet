@@ -58,11 +58,11 @@ data Report is Row {
 
 Report is Json { writes_null = true }
 
-// An address and the names never change, so a report needs no copy of them.
+// The names never change, so a report needs no copy of them.
 fn all_reports(office: Office) -> sql.Rows<Report> {
   reports = access.reports(office)
   """
-    select report.*, building.address, datum.name as datum, account.name as surveyor,
+    select report.*, datum.name as datum, account.name as surveyor,
       replacement.id as replacement_id, {status_sql} as status
     from {reports}
     join {access.buildings()} on building.id = report.building_id

@@ -69,8 +69,9 @@ def issue_by_sql(marker, count, spread=1):
         measured as (
           insert into reading (building_id, marker_id, datum_id, rise_mm, entered_by)
           select id, {marker["id"]} + id % {spread}, datum_id, 250, 1 from built returning *)
-        insert into report (building_id, reading_id, marker_id, marker_mm, rise_mm, floor_mm, flood_mm, side)
-        select building_id, id, marker_id, 3000, 250, 3250, {FLOOD_MM}, 'at_or_above' from measured;
+        insert into report (building_id, reading_id, marker_id, marker_mm, rise_mm, floor_mm, flood_mm, side,
+          address)
+        select building_id, id, marker_id, 3000, 250, 3250, {FLOOD_MM}, 'at_or_above', 'x' from measured;
         analyze building, reading, report;
         """
     sign = f"""
