@@ -57,6 +57,7 @@ A *datum* is a zero level, such as NAVD88.
 | `DELETE /markers/:id` | surveyor | |
 | `POST /buildings` | surveyor, clerk | `address`, `datum_id`, `flood_mm` |
 | `GET /buildings`, `/buildings/:id` | all | |
+| `PUT /buildings/:id/address` | surveyor, clerk | `address` |
 | `PUT /buildings/:id/flood-level` | surveyor, clerk | `flood_mm` |
 | `DELETE /buildings/:id` | surveyor, clerk | |
 | `POST /readings` | surveyor, crew | `building_id`, `marker_id`, `rise_mm` (negative below the marker) |
@@ -73,8 +74,11 @@ A *datum* is a zero level, such as NAVD88.
 | `POST /relevelings/:id/apply` | surveyor | `stamp`, from the proposal that was read |
 | `DELETE /relevelings/:id` | surveyor | |
 
-- A reading makes or recomputes its building's draft. A correction, a merge and a new flood level
-  reply with how many drafts they `prepared`, `recomputed` and `withdrawn`.
+- A reading makes or recomputes its building's draft. A correction, a merge, a new flood level and a
+  corrected address reply with how many drafts they `prepared`, `recomputed` and `withdrawn`.
+- A corrected address shows on its building, its draft, its crossing and its rows in proposals. A
+  signed report keeps the address that it was signed with, and gets a replacement from the same
+  reading. An applied re-leveling keeps the addresses that it had.
 - A report's `status` is `draft`, and once it's signed, `current`, `must_reissue` (its replacement
   is a draft) or `superseded` (its replacement is signed). Only `status` and `replacement_id`, which
   come from the replacement, differ when a signed report is read again.

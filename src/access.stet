@@ -221,7 +221,7 @@ pub type Buildings {}
 
 Buildings is tables.Shared {
   name = "building"
-  fixed = ["address", "datum_id"]
+  fixed = ["datum_id"]
 }
 
 pub Buildings is row_ids.Table {

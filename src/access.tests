@@ -31,6 +31,7 @@ const routes: List<(Text, Text)> = [
   ("GET /buildings", everyone),
   ("GET /buildings/9", everyone),
   ("POST /buildings", "surveyor clerk"),
+  ("PUT /buildings/9/address", "surveyor clerk"),
   ("PUT /buildings/9/flood-level", "surveyor clerk"),
   ("DELETE /buildings/9", "surveyor clerk"),
   ("GET /readings", everyone),
@@ -78,6 +79,7 @@ fn set_up(name: Str) -> Customer {
   _ = practice.correct(markers[1], 2800)
   _ = practice.apply(practice.propose([(markers[1], 2750)]))
   _ = practice.set_flood_level(building, 3100)
+  _ = practice.correct_address(building, "2 Shore Road")
   _ = practice.retire(markers[2])
   _ = practice.survey(markers[1], 0)
   _ = practice.add_building(0)

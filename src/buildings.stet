@@ -18,6 +18,7 @@ pub fn add_routes(edit router: http.Router<Who>) {
   router.read("GET /buildings", list_buildings)
   router.query("GET /buildings/:id", show_building)
   router.change("POST /buildings", add_building)
+  router.change("PUT /buildings/:id/address", correct_address)
   router.change("PUT /buildings/:id/flood-level", set_flood_level)
   router.change("DELETE /buildings/:id", delete_building)
 }
@@ -61,6 +62,21 @@ fn set_flood_level(
 ) -> Outcome {
   before = find(edit tx, id)
   building = Building { ..copy before, flood_mm: level.flood_mm }
+  tx.save(access.edit_buildings(keeper), before, building)
+  Outcome { building, drafts: drafts.refresh(edit tx, [id.value]) }
+}
+
+data Address is Json { address: Line }
+
+// A signed report keeps the address that it was signed with, and gets a replacement.
+fn correct_address(
+  keeper: BuildingKeeper,
+  edit tx: Tx,
+  id: Id<Buildings>,
+  new: Address,
+) -> Outcome {
+  before = find(edit tx, id)
+  building = Building { ..copy before, address: new.address }
   tx.save(access.edit_buildings(keeper), before, building)
   Outcome { building, drafts: drafts.refresh(edit tx, [id.value]) }
 }

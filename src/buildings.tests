@@ -1,6 +1,7 @@
+import json
 import keys
 import server/scenarios
-import ./scenes { redrafted, refusal, test_keys, with_practice }
+import ./scenes { Practice, admin, redrafted, refusal, test_keys, with_practice }
 
 with scenarios
 with Keys, keys.KeyChecks = test_keys()
@@ -22,5 +23,127 @@ test "a building is deleted only if it has no readings" {
     expect refusal(practice.clerk.delete("/buildings/{measured}")) == "409 building_in_use"
     expect practice.clerk.delete("/buildings/{spare}").status() == 204
     expect refusal(practice.clerk.get("/buildings/{spare}")) == "404 no_such_building"
+  })
+}
+
+// ## Correcting an address
+
+fn address_of(practice: Practice, building: Int) -> Text {
+  practice.crew.get("/buildings/{building}").text_at("address")
+}
+
+// These are the ticket's cases 1 to 7.
+test "an address is corrected on its building and its draft, and nothing else changes" {
+  with_practice(practice => {
+    (clerk, marker) = (practice.clerk, practice.add_marker(3000))
+    for address in ["12 Shore Raod", "14 Shore Road"] { _ = practice.add_building(3200, address) }
+    reading = practice.measure(1, marker, 250)
+    (first, mistyped) = (clerk.get("/buildings/1"), practice.newest_report(1))
+
+    unmeasured = practice.correct_address(2, "14A Shore Road")
+    expect unmeasured.status() == 200 and redrafted(unmeasured) == [0, 0, 0]
+    expect unmeasured.json_at("building")
+      == `{"id":2,"address":"14A Shore Road","datum_id":1,"flood_mm":3200}`
+    expect address_of(practice, 2) == "14A Shore Road"
+    expect clerk.get("/buildings").json_at("items.1") == unmeasured.json_at("building")
+    expect clerk.get("/reports?building_id=2").json_at("items") == "[]"
+    expect clerk.get("/buildings/1").body == first.body
+    expect practice.newest_report(1).body == mistyped.body
+
+    measured = practice.surveyor.put("/buildings/1/address", `{"address":"12 Shore Road"}`)
+    expect measured.status() == 200 and redrafted(measured) == [0, 1, 0]
+    expect clerk.get("/reports?building_id=1").int_at("items.size") == 1
+    draft = practice.newest_report(1)
+    expect draft.body
+      == mistyped.body.replace("Raod", "Road").replace(`"revision":1`, `"revision":2`)
+    expect (draft.int_at("floor_mm"), draft.text_at("side")) == (3250, "at_or_above")
+    expect clerk.get("/readings/1").body == reading.body
+    for path in ["/crossings", "/markers/{marker}/history"] {
+      expect clerk.get(path).json_at("items") == "[]"
+    }
+
+    expect redrafted(practice.correct_address(1, "12 Shore Road")) == [0, 0, 0]
+    expect practice.newest_report(1).body == draft.body
+
+    capitals = "12 SHORE ROAD"
+    expect redrafted(practice.correct_address(1, capitals)) == [0, 1, 0]
+    expect address_of(practice, 1) == capitals
+    expect practice.newest_report(1).text_at("address") == capitals
+    expect practice.correct_address(2, capitals).status() == 200
+
+    for address in ["", "   ", "a".repeat(501)] {
+      expect practice.correct_address(2, address).status() == 400
+    }
+
+    for body in [`{"address":null}`, `{}`, `{"address":"14 Shore Road","flood_mm":3300}`] {
+      expect clerk.put("/buildings/2/address", body).status() == 400
+    }
+
+    expect address_of(practice, 2) == capitals
+    expect practice.correct_address(2, "é".repeat(500)).status() == 200
+    expect address_of(practice, 2) == "é".repeat(500)
+
+    for outsider in [practice.crew, admin()] {
+      expect outsider.put("/buildings/1/address", `{"address":"x"}`).status() == 403
+    }
+
+    expect address_of(practice, 1) == capitals
+    expect refusal(practice.correct_address(9, "x")) == "404 no_such_building"
+
+    _ = practice.correct_address(1, "12 Shore Road")
+    proposal = practice.propose([(marker, 2920)])
+    rows = practice.floors_of(proposal)
+    expect (rows.int_at("items.size"), rows.text_at("items.0.address")) == (1, "12 Shore Road")
+    expect (rows.int_at("items.0.old_floor_mm"), rows.int_at("items.0.floor_mm")) == (3250, 3170)
+    expect practice.discard(proposal).status() == 204
+    signed = practice.sign(practice.newest_report(1))
+    expect (signed.text_at("status"), signed.text_at("address"), signed.int_at("floor_mm"))
+      == ("current", "12 Shore Road", 3250)
+  })
+}
+
+test "an address is kept exactly as sent, or refused as a new building's is" {
+  address =
+    each("1 Shore Road ", "1  Shore Road", "NULL", "'a', \"b\" \\ \{c}\n", "\u{a0}", "a\u{0}")
+  with_practice(practice => {
+    building = practice.survey(practice.add_marker(3000), 250)
+    body = json.object().put("address", address).put("datum_id", 1).put("flood_mm", 0)
+    is_valid = practice.clerk.post("/buildings", body.finish()).status() == 201
+    expect practice.correct_address(building, address).status() == if is_valid { 200 } else { 400 }
+    expect practice.newest_report(building).text_at("address")
+      == if is_valid { address } else { "1 Shore Road" }
+  })
+}
+
+test "a signed report keeps its address, and its replacement needs no new reading" {
+  with_practice(practice => {
+    marker = practice.add_marker(3000)
+    building = practice.survey(marker, 250)
+    signed = practice.sign(practice.newest_report(building))
+    _ = practice.retire(marker)
+    expect redrafted(practice.correct_address(building, "1 Shore Road")) == [0, 0, 0]
+    expect redrafted(practice.correct_address(building, "2 Shore Road")) == [1, 0, 0]
+    expect practice.status_of(1) == "must_reissue"
+    expect redrafted(practice.correct_address(building, "1 Shore Road")) == [0, 0, 1]
+    expect practice.clerk.get("/reports/1").body == signed.body
+
+    _ = practice.correct_address(building, "3 Shore Road")
+    reissued = practice.sign(practice.newest_report(building))
+    expect reissued.text_at("address") == "3 Shore Road"
+    expect ["replaces", "reading_id", "floor_mm"].map(name => reissued.int_at(name)) == [1, 1, 3250]
+    expect practice.clerk.get("/reports/1").body == signed.body.replace(
+      `"status":"current","replacement_id":null`,
+      "\"status\":\"superseded\",\"replacement_id\":{reissued.int_at("id")}",
+    )
+    expect practice.clerk.get("/crossings").json_at("items") == "[]"
+  })
+}
+
+test "a draft whose address has changed since the surveyor read it isn't signed" {
+  with_practice(practice => {
+    building = practice.survey(practice.add_marker(3000), 250)
+    seen = practice.newest_report(building)
+    _ = practice.correct_address(building, "2 Shore Road")
+    expect refusal(practice.sign(seen)) == "409 draft_changed"
   })
 }

@@ -49,3 +49,18 @@ test "a building stays listed after a later replacement on the same side" {
     expect crossed(practice, "side=below") == [building]
   })
 }
+
+test "a crossing takes a corrected address, and is otherwise as it was" {
+  is_signed = each(false, true)
+  with_practice(practice => {
+    marker = practice.add_marker(3000)
+    building = practice.survey(marker, 200)
+    _ = practice.issue(building)
+    _ = practice.correct(marker, 2990)
+    if is_signed { _ = practice.issue(building) }
+    before = practice.clerk.get("/crossings").body
+    _ = practice.correct_address(building, "2 Hill Street")
+    expect crossed(practice) == [building]
+    expect practice.clerk.get("/crossings").body == before.replace("1 Shore Road", "2 Hill Street")
+  })
+}

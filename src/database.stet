@@ -473,5 +473,6 @@ pub Migrations is db.Schema {
         """,
     ),
     db_rules.drop("newest_report_is_up_to_date"),
+    db_rules.drop("address_is_final"),
   ]
 }

@@ -131,6 +131,21 @@ test "the database won't change a draft's figures without a new revision" {
   })
 }
 
+test "the database won't change a draft's address without a new revision" {
+  with_practice(practice => {
+    _ = practice.survey(practice.add_marker(3000), 250)
+    expect readdress_by_hand(revision: 1).contains("new_address_gets_a_new_revision")
+    expect readdress_by_hand(revision: 2) == "saved"
+  })
+}
+
+fn readdress_by_hand(revision: Int) -> Text {
+  attempt("""
+    with corrected as (update building set address = 'x')
+    update report set address = 'x', revision = {revision}
+    """)
+}
+
 test "the database won't give a report any address but its building's" {
   with_practice(practice => {
     building = practice.survey(practice.add_marker(3000), 250)
@@ -228,6 +243,7 @@ test "the database refuses a change that leaves a report out of date" {
       """)
       .contains(rule)
     expect attempt("update building set flood_mm = 3201").contains(rule)
+    expect attempt("update building set address = 'x'").contains(rule)
     expect attempt("""
       insert into reading (building_id, marker_id, datum_id, rise_mm, entered_by)
       values (1, 1, 1, 250, 1)
@@ -242,7 +258,6 @@ test "the database refuses a change that leaves a report out of date" {
 test "the database won't change what a signed report refers to" {
   with_practice(practice => {
     _ = practice.issue(practice.survey(practice.add_marker(3000), 250))
-    expect attempt("update building set address = 'x'").contains("address_is_final")
     expect attempt("update datum set name = 'x'").contains("datum_name_is_final")
     expect attempt("update account set name = 'x'").contains("account_name_is_final")
     expect attempt("update reading set entered_by = 1").contains("reading_is_final")

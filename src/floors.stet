@@ -44,8 +44,8 @@ pub fn preview(office: Office, marker_ids: [Int], to_mm: [Millimeters]) -> sql.R
         when not exists (
           select 1 from {all_reports}
           where report.building_id = moved.building_id and report.signed_at is null) then 'prepared'
-        when (signed.reading_id, signed.floor_mm, signed.flood_mm)
-          = (moved.reading_id, moved.floor_mm, building.flood_mm) then 'withdrawn'
+        when (signed.reading_id, signed.floor_mm, signed.flood_mm, signed.address)
+          = (moved.reading_id, moved.floor_mm, building.flood_mm, building.address) then 'withdrawn'
         else 'recomputed'
       end as draft,
       signed.id as signed_report_id, coalesce(signed.side <> finding.side, false) as crosses

@@ -300,6 +300,18 @@ test "a retired marker is re-leveled with all its entries, and stays retired" {
   })
 }
 
+test "restoring a signed height doesn't withdraw a draft that has a corrected address" {
+  with_practice(practice => {
+    marker = practice.add_marker(3000)
+    building = practice.survey(marker, 250)
+    _ = practice.issue(building)
+    _ = practice.correct(marker, 2900)
+    _ = practice.correct_address(building, "2 Shore Road")
+    expect counts(practice.apply(practice.propose([(marker, 3000)]))) == [0, 1, 0, 0]
+    expect practice.newest_report(building).text_at("address") == "2 Shore Road"
+  })
+}
+
 test "a record outlasts its building and its marker" {
   with_practice(practice => {
     marker = practice.add_marker(-10_000_000)

@@ -49,8 +49,8 @@ pub fn Practice.add_marker(self, height_mm: Int) -> Int {
   @surveyor.post("/markers", body.finish()).int_at("id")
 }
 
-pub fn Practice.add_building(self, flood_mm: Int) -> Int {
-  body = json.object().put("address", "1 Shore Road").put("datum_id", @datum)
+pub fn Practice.add_building(self, flood_mm: Int, address: Str = "1 Shore Road") -> Int {
+  body = json.object().put("address", address).put("datum_id", @datum)
   @clerk.post("/buildings", body.put("flood_mm", flood_mm).finish()).int_at("id")
 }
 
@@ -105,6 +105,10 @@ pub fn Practice.retire(self, marker: Int) -> Reply {
 
 pub fn Practice.set_flood_level(self, building: Int, flood_mm: Int) -> Reply {
   @clerk.put("/buildings/{building}/flood-level", json.object().put("flood_mm", flood_mm).finish())
+}
+
+pub fn Practice.correct_address(self, building: Int, address: Str) -> Reply {
+  @clerk.put("/buildings/{building}/address", json.object().put("address", address).finish())
 }
 
 data NewHeight is json.Json { marker_id: Int, height_mm: Int }
