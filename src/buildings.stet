@@ -75,10 +75,12 @@ fn correct_address(
   id: Id<Buildings>,
   new: Address,
 ) -> Outcome {
-  before = find(edit tx, id)
-  building = Building { ..copy before, address: new.address }
-  tx.save(access.edit_buildings(keeper), before, building)
-  Outcome { building, drafts: drafts.refresh(edit tx, [id.value]) }
+  tx.execute("""
+    update {access.edit_buildings(keeper)}
+    set address = {new.address}, first_address = coalesce(first_address, address)
+    where id = {id} and address <> {new.address}
+    """)
+  Outcome { building: find(edit tx, id), drafts: drafts.refresh(edit tx, [id.value]) }
 }
 
 // This is for a building that was entered by mistake.

@@ -474,5 +474,17 @@ pub Migrations is db.Schema {
     ),
     db_rules.drop("newest_report_is_up_to_date"),
     db_rules.drop("address_is_final"),
+    // A stamp only has an address that differs from its building's first (floors.stet). That's null
+    // until the building's first correction.
+    db.step("keep_first_address", "alter table building add first_address text"),
+    db_rules.on_update(
+      "first_address_is_final",
+      "building",
+      "coalesce(new.first_address, new.address) = coalesce(old.first_address, old.address)",
+    ),
+    db.step(
+      "mark_corrected_addresses",
+      "alter table moved_floor add is_readdressed boolean not null default false",
+    ),
   ]
 }

@@ -141,9 +141,18 @@ test "the database won't change a draft's address without a new revision" {
 
 fn readdress_by_hand(revision: Int) -> Text {
   attempt("""
-    with corrected as (update building set address = 'x')
+    with corrected as (update building set address = 'x', first_address = address)
     update report set address = 'x', revision = {revision}
     """)
+}
+
+test "the database won't forget a building's first address, which stamps go by" {
+  with_practice(practice => {
+    building = practice.add_building(0)
+    expect attempt("update building set address = 'x'").contains("first_address_is_final")
+    _ = practice.correct_address(building, "2 Shore Road")
+    expect attempt("update building set first_address = null").contains("first_address_is_final")
+  })
 }
 
 test "the database won't give a report any address but its building's" {
@@ -243,7 +252,7 @@ test "the database refuses a change that leaves a report out of date" {
       """)
       .contains(rule)
     expect attempt("update building set flood_mm = 3201").contains(rule)
-    expect attempt("update building set address = 'x'").contains(rule)
+    expect attempt("update building set address = 'x', first_address = address").contains(rule)
     expect attempt("""
       insert into reading (building_id, marker_id, datum_id, rise_mm, entered_by)
       values (1, 1, 1, 250, 1)
@@ -441,7 +450,7 @@ fn add_moved_floor(releveling: Int) -> Text {
   attempt("""
     insert into moved_floor
     select {releveling}, 99, address, marker_id, old_floor_mm, floor_mm, flood_mm, side, draft,
-      signed_report_id, crosses
+      signed_report_id, crosses, is_readdressed
     from moved_floor
     """)
 }
@@ -534,5 +543,54 @@ test "a register from before the rules on signatures and history goes on working
     applied = practice.apply(practice.propose([(1, 3010)]))
     expect redrafted(applied) == [1, 0, 0] and applied.int_at("crossed") == 1
     expect practice.newest_report(1).int_at("floor_mm") == 3260
+  })
+}
+
+// Building 1 has a signed report, and the replacement that re-leveling 1 prepared. Re-leveling 2 is
+// a proposal to undo that.
+const rows_before_addresses: Sql = """
+  do $$ begin
+    insert into account (name, role) values ('ann', 'surveyor');
+    insert into datum (name, name_key) values ('NGVD29', 'ngvd29');
+    insert into marker (name, datum_id, height_mm) values ('a', 1, 2900);
+    insert into building (address, datum_id, flood_mm) values ('12 Shore Raod', 1, 3200), ('x', 1, 0);
+    insert into reading (building_id, marker_id, datum_id, rise_mm, entered_by) values (1, 1, 1, 250, 1);
+    insert into report (building_id, reading_id, marker_id, marker_mm, rise_mm, floor_mm, flood_mm,
+        side, replaces)
+      values (1, 1, 1, 3000, 250, 3250, 3200, 'at_or_above', null);
+    update report set signed_by = 1, signed_at = now();
+    insert into report (building_id, reading_id, marker_id, marker_mm, rise_mm, floor_mm, flood_mm,
+        side, replaces)
+      values (1, 1, 1, 2900, 250, 3150, 3200, 'below', 1);
+    insert into releveling (reason, marker_ids, from_mm, to_mm, building_count, applied_by, applied_at)
+      values ('x', array[1], array[3000], array[2900], 1, 1, now());
+    insert into moved_floor
+      values (1, 1, '12 Shore Raod', 1, 3250, 3150, 3200, 'below', 'prepared', 1, true);
+    insert into marker_change (marker_id, kind, from_mm, to_mm, reason, made_by, releveling_id)
+      values (1, 'corrected', 3000, 2900, 'x', 1, 1);
+    insert into releveling (reason, marker_ids, to_mm) values ('x', array[1], array[3000]);
+  end $$
+  """
+
+test "a register from before addresses could be corrected keeps its reports and its stamps" {
+  test_db.run(main.main, Migrations.steps[..56], inserts: [rows_before_addresses], () => {
+    practice = open_practice()
+    expect attempt("update report set address = 'x' where id = 1")
+      .contains("signed_report_is_final")
+
+    // That release gave these stamps for those rows.
+    record = practice.clerk.get("/relevelings/1")
+    proposal = practice.clerk.get("/relevelings/2")
+    expect record.text_at("stamp")
+      == "743cd8af87d91f413753fb5a2076a31e81a1a5c7581c067c971c473a77b30297"
+    expect proposal.text_at("stamp")
+      == "0e3ca1035acce6e87d72448a678f548dd7d30147620d35de2eb325d336fa4bc1"
+
+    expect redrafted(practice.correct_address(1, "12 Shore Road")) == [0, 1, 0]
+    expect [1, 2].map(id => practice.clerk.get("/reports/{id}").text_at("address"))
+      == ["12 Shore Raod", "12 Shore Road"]
+    expect practice.reread(record).body == record.body
+    expect practice.apply(proposal).text_at("code") == "preview_changed"
+    expect redrafted(practice.apply(practice.reread(proposal))) == [0, 1, 0]
   })
 }

@@ -24,9 +24,13 @@ pub data Floor is Row {
   draft: DraftStep,
   signed_report_id: Int?,
   crosses: Bool,
+  is_readdressed: Bool = false,  // Its address isn't the building's first. This is for the stamp.
 }
 
-pub Floor is Json { writes_null = true }
+pub Floor is Json {
+  writes_null = true
+  skip is_readdressed
+}
 
 // Returns the floors that would move if these markers got these heights. It's in SQL so that it can
 // be filtered, paged and counted without loading a town.
@@ -40,6 +44,7 @@ pub fn preview(office: Office, marker_ids: [Int], to_mm: [Millimeters]) -> sql.R
   """
     select moved.building_id, building.address, moved.marker_id, moved.old_floor_mm, moved.floor_mm,
       building.flood_mm, finding.side,
+      coalesce(building.address <> building.first_address, false) as is_readdressed,
       case
         when not exists (
           select 1 from {all_reports}
@@ -80,9 +85,9 @@ pub fn record(
 ) -> List<Int> {
   building_ids = tx.execute_all<Int>("""
     insert into {access.edit_moved_floors(surveyor)} (releveling_id, building_id, address, marker_id,
-      old_floor_mm, floor_mm, flood_mm, side, draft, signed_report_id, crosses)
+      old_floor_mm, floor_mm, flood_mm, side, draft, signed_report_id, crosses, is_readdressed)
     select {releveling_id}, building_id, address, marker_id,
-      old_floor_mm, floor_mm, flood_mm, side, draft, signed_report_id, crosses
+      old_floor_mm, floor_mm, flood_mm, side, draft, signed_report_id, crosses, is_readdressed
     from {floors} moved
     returning building_id
     """)
@@ -109,8 +114,9 @@ pub fn with_statuses(office: Office, floors: sql.Rows<Floor>) -> sql.Rows<Listed
 
 pub data Summary is Row { drafts: Redrafted, crossed: Int, stamp: Text }
 
-// The stamp is a hash of `heading` and the floors. It needs no address, which never changes, and no
-// report's status, which follows from `draft` until the floors are moved.
+// The stamp is a hash of `heading` and the floors. It needs no report's status, which follows from
+// `draft` until the floors are moved. It leaves out an address that's still its building's first,
+// so stamps from before addresses could be corrected stay as they were, as a record's has to.
 pub fn summarize(edit tx: Tx, heading: Str, floors: sql.Rows<Floor>) -> Summary {
   row.required(tx.one<Summary>("""
     select count(*) filter (where draft = 'prepared') as prepared,
@@ -119,7 +125,7 @@ pub fn summarize(edit tx: Tx, heading: Str, floors: sql.Rows<Floor>) -> Summary 
       count(*) filter (where crosses) as crossed,
       encode(sha256(convert_to(concat({heading}::text, string_agg(
         (building_id, marker_id, old_floor_mm, floor_mm, flood_mm, side, draft, signed_report_id,
-          crosses)::text,
+          crosses)::text || case when is_readdressed then quote_literal(address) else '' end,
         '' order by building_id)), 'UTF8')), 'hex') as stamp
     from {floors} moved
     """))

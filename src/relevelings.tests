@@ -166,7 +166,7 @@ test "a proposal's buildings are filtered, and listed a page at a time" {
 }
 
 test "a stamp changes when anything that the proposal shows does" {
-  change = each(0..8)
+  change = each(0..9)
   with_practice(practice => {
     proposal = propose_for_town(practice)
     reply = match change {
@@ -177,6 +177,7 @@ test "a stamp changes when anything that the proposal shows does" {
       4 => practice.measure(2, marker_a, 500)  // Only `draft` and `report_status` differ.
       5 => practice.measure(4, marker_c, 0)
       6 => practice.merge(marker_c, into: marker_a)
+      7 => practice.correct_address(4, "1 SHORE ROAD")  // Only `address` differs.
       else => practice.surveyor.delete("/readings/4")
     }
 
@@ -194,6 +195,8 @@ test "a stamp outlasts work that leaves the proposal and its rows alone, and fit
     _ = practice.survey(marker_d, 0)
     _ = practice.measure(4, marker_b, 1180)
     _ = practice.retire(marker_b)
+    _ = practice.correct_address(5, "5 Shore Road")
+    for address in ["4 Shore Road", "1 Shore Road"] { _ = practice.correct_address(4, address) }
     _ = practice.merge(practice.add_marker(7), into: marker_a)
     for height in [2920, 3000] { _ = practice.correct(marker_a, height) }
     expect practice.reread(proposal).body == proposal.body
@@ -309,6 +312,26 @@ test "restoring a signed height doesn't withdraw a draft that has a corrected ad
     _ = practice.correct_address(building, "2 Shore Road")
     expect counts(practice.apply(practice.propose([(marker, 3000)]))) == [0, 1, 0, 0]
     expect practice.newest_report(building).text_at("address") == "2 Shore Road"
+  })
+}
+
+test "a re-leveling is applied with the address that was read, and its record keeps that" {
+  later = each("1 Shore Road", "4 Shore Road")
+  with_practice(practice => {
+    marker = practice.add_marker(3000)
+    building = practice.survey(marker, 250)
+    _ = practice.correct_address(building, "2 Shore Road")
+    stale = practice.propose([(marker, 2900)])
+    _ = practice.correct_address(building, "3 Shore Road")
+    expect refusal(practice.apply(stale)) == "409 preview_changed"
+
+    proposal = practice.reread(stale)
+    applied = practice.apply(proposal)
+    expect applied.text_at("stamp") == proposal.text_at("stamp")
+    _ = practice.correct_address(building, later)
+    expect practice.reread(applied).body == applied.body
+    expect fields(practice.floors_of(applied), "address") == ["3 Shore Road"]
+    expect not practice.floors_of(applied).contains("is_readdressed")
   })
 }
 
