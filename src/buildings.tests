@@ -1,5 +1,6 @@
 import json
 import keys
+import tasks
 import server/scenarios
 import ./scenes { Practice, admin, redrafted, refusal, test_keys, with_practice }
 
@@ -145,5 +146,55 @@ test "a draft whose address has changed since the surveyor read it isn't signed"
     seen = practice.newest_report(building)
     _ = practice.correct_address(building, "2 Shore Road")
     expect refusal(practice.sign(seen)) == "409 draft_changed"
+  })
+}
+
+test "a corrected address that races a signature and a correction misses neither" {
+  set_time_limit(5m)
+
+  // A signature is the shortest request, so it always wins unless it starts late.
+  delay = each(0ms, 20ms, 200ms)
+  with_practice(practice => {
+    marker = practice.add_marker(3000)
+    building = practice.survey(marker, 250)
+    seen = practice.newest_report(building)
+    replies = simulate(only: [], () => tasks.map_index(3, i => match i {
+      0 => {
+        scenarios.wait(delay)
+        practice.sign(seen)
+      }
+      1 => practice.correct_address(building, "2 Shore Road")
+      else => practice.correct(marker, 2900)
+    }))
+
+    expect (replies[1].status(), replies[2].status()) == (200, 200)
+    if replies[0].status() == 200 {
+      signed = practice.clerk.get("/reports/1")
+      expect (signed.text_at("address"), signed.text_at("status"))
+        == ("1 Shore Road", "must_reissue")
+    } else {
+      expect refusal(replies[0]) == "409 draft_changed"
+    }
+
+    draft = practice.newest_report(building)
+    expect (draft.text_at("address"), draft.int_at("floor_mm")) == ("2 Shore Road", 3150)
+  })
+}
+
+test "whatever fails, an address is saved with its replacement, and a retry doesn't repeat it" {
+  set_time_limit(5m)
+  with_practice(practice => {
+    building = practice.survey(practice.add_marker(3000), 250)
+    _ = practice.issue(building)
+    retrying = Practice {
+      ..copy practice,
+      clerk: practice.clerk.with_header("idempotency-key", "k"),
+    }
+
+    _ = simulate(() => retrying.correct_address(building, "2 Shore Road"))
+    expect practice.newest_report(building).text_at("address") == address_of(practice, building)
+
+    expect redrafted(retrying.correct_address(building, "2 Shore Road")) == [1, 0, 0]
+    expect practice.newest_report(building).int_at("revision") == 1
   })
 }

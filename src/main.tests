@@ -3,7 +3,10 @@ import json
 import keys
 import random
 import server/scenarios { Reply }
-import ./model { Action, ListedFloor, ListedMarker, ListedReport, Model, ShownPlan, foreign_entry }
+import ./model {
+  Action, ListedBuilding, ListedCrossing, ListedFloor, ListedMarker, ListedReport, Model, ShownPlan,
+  foreign_entry,
+}
 import ./scenes { Practice, redrafted, refusal, test_keys, with_practice }
 
 with scenarios
@@ -24,6 +27,8 @@ fn send(practice: Practice, register: Model, action: Action) -> Reply? {
     :retire(entry) => practice.retire(entry + 1)
     :delete_marker(entry) => practice.surveyor.delete("/markers/{entry + 1}")
     :set_flood_level(house, flood) => practice.set_flood_level(house + 1, flood)
+    :correct_address(house, spelling) =>
+      practice.correct_address(house + 1, model.addresses[spelling])
     :delete_reading(age) => practice.surveyor.delete("/readings/{register.reading_aged(age) + 1}")
     :delete_building(house) => practice.clerk.delete("/buildings/{house + 1}")
     :propose(heights) =>
@@ -67,6 +72,7 @@ fn take_step(practice: Practice, edit register: Model, action: Action) {
       | :merge_and_reinstate(_, _)
       | :retire(_)
       | :set_flood_level(_, _)
+      | :correct_address(_, _)
       | :apply(_)
       | :look_and_apply(_) {
     expect redrafted(reply) == counts
@@ -153,6 +159,31 @@ fn expect_as_previewed(practice: Practice, id: Int, take_action: fn()) {
   expect reported_floors(practice) == floors
 }
 
+// Returns all that correcting this building's address has to leave alone.
+fn apart_from_address(practice: Practice, building: Int) -> List<Text> {
+  clerk = practice.clerk
+  var kept: List<Text> = [clerk.get("/markers").body, clerk.get("/readings").body]
+  for row in json.decode<List<ListedBuilding>>(clerk.get("/buildings").json_at("items")) {
+    kept.push(
+      json.encode(if row.id == building { ListedBuilding { ..copy row, address: "" } } else { row })
+    )
+  }
+
+  for row in json.decode<List<ListedReport>>(clerk.get("/reports").json_at("items")) {
+    if row.building_id != building {
+      kept.push(json.encode(row))
+    } else if row.status != "draft" {
+      kept.push(json.encode(ListedReport { ..copy row, status: "", replacement_id: none }))
+    }
+  }
+
+  for row in json.decode<List<ListedCrossing>>(clerk.get("/crossings").json_at("items")) {
+    kept.push(json.encode(ListedCrossing { ..copy row, address: "" }))
+  }
+
+  kept
+}
+
 // The model could share a mistake with the server, so this goes by the server's replies alone.
 fn expect_no_harm(practice: Practice, action: Action, newest_plan_id: Int, take_action: fn()) {
   retired = listed_markers(practice).filter(entry => entry.is_retired)
@@ -167,6 +198,11 @@ fn expect_no_harm(practice: Practice, action: Action, newest_plan_id: Int, take_
     }
     :apply(age) | :look_and_apply(age) =>
       expect_as_previewed(practice, newest_plan_id - age, take_action)
+    :correct_address(house, _) => {
+      before = (apart_from_address(practice, house + 1), reported_floors(practice))
+      take_action()
+      expect (apart_from_address(practice, house + 1), reported_floors(practice)) == before
+    }
     else => take_action()
   }
 
@@ -346,11 +382,14 @@ test "the server agrees with the model over a long run" (seed: Seed) {
 }
 
 test "the server agrees with the model on which drafts a re-leveling withdraws" {
-  // The proposal restores the signed height. A new reading or flood level still needs a draft.
+  // The proposal restores the signed height. A new reading, flood level or address still needs a
+  // draft.
   other_change: List<Action> = each(
     [],
     [:measure(0, 0, 1)],
     [:set_flood_level(0, 1)],
+    [:correct_address(0, 1)],
+    [:correct_address(0, 1), :correct_address(0, 0)],
     [:merge(0, 2)],
     [:measure(0, 1, 0), :delete_reading(0)],
   )
@@ -381,6 +420,20 @@ test "the server agrees with the model over a long run with re-levelings" (seed:
   var rng = random.new(seed), actions = List<Action>()
   for i in 0..60 {
     actions.push(if i % 3 == 0 { pick_releveling_action(edit rng) } else { pick_action(edit rng) })
+  }
+
+  compare_with_model(actions)
+}
+
+test "the server agrees with the model over a long run with corrected addresses" (seed: Seed) {
+  set_time_limit(10m)
+  var rng = random.new(seed), actions = List<Action>()
+  for i in 0..60 {
+    actions.push(match i % 4 {
+      0 => pick_releveling_action(edit rng)
+      2 => :correct_address(rng.below(3), rng.below(3))
+      else => pick_action(edit rng)
+    })
   }
 
   compare_with_model(actions)

@@ -9,6 +9,10 @@ pub type House = Int where 0 <= it <= 2
 pub type Height = Int where -1 <= it <= 1
 pub const foreign_entry = 3
 
+// Each building begins with the first of these.
+pub const addresses: List<Text> = ["1 Shore Road", "1 SHORE ROAD", "1 Shore Road "]
+pub type Spelling = Int where 0 <= it <= 2
+
 // How many readings have been entered since this one.
 pub type Age = Int where 0 <= it <= 4
 
@@ -29,6 +33,7 @@ pub type Action =
   | retire(Entry)
   | delete_marker(Entry)
   | set_flood_level(House, Height)
+  | correct_address(House, Spelling)
   | delete_reading(Age)
   | delete_building(House)
   | propose(NewHeights)
@@ -39,10 +44,11 @@ pub type Action =
 data Marker { height: Int, into: Int? = none, is_retired: Bool = false, is_deleted: Bool = false }
 
 data Reading { house: Int, entry: Int, rise: Int, is_deleted: Bool = false }
-data Figures { reading: Int, entry: Int, height: Int, rise: Int, flood: Int }
+data Figures { reading: Int, entry: Int, height: Int, rise: Int, flood: Int, spelling: Int }
 pub data Report { id: Int, revision: Int, figures: Figures }
 
 data Building {
+  spelling: Int = 0,
   flood: Int = 0,
   signed: List<Report> = [],
   draft: Report? = none,
@@ -107,7 +113,7 @@ pub fn Model.refusal(self, action: Action) -> Str? {
       @has_reading(reading => @survivor(reading.entry) == entry),
       "409 marker_in_use",
     )
-    :set_flood_level(house, _) => @unless_standing(house)
+    :set_flood_level(house, _) | :correct_address(house, _) => @unless_standing(house)
     :delete_reading(age) => @unless_deletable(@reading_aged(age))
     :delete_building(house) => @unless_standing(house)
       else refuse_if(@has_reading(reading => reading.house == house), "409 building_in_use")
@@ -204,6 +210,7 @@ pub fn Model.apply(edit self, action: Action) {
     }
     :delete_marker(entry) => @markers[entry].is_deleted = true
     :set_flood_level(house, flood) => @buildings[house].flood = flood
+    :correct_address(house, spelling) => @buildings[house].spelling = spelling
     :delete_reading(age) => @readings[@reading_aged(age)].is_deleted = true
     :delete_building(house) => @buildings[house].is_deleted = true
     :propose(heights) => @plans.push(Plan { heights })
@@ -245,6 +252,7 @@ fn Model.unreported(self, house: Int) -> Figures? {
     height: @markers[entry].height,
     rise: @readings[reading].rise,
     flood: building.flood,
+    spelling: building.spelling,
   }
 
   signed = building.signed.last() else return figures
@@ -317,12 +325,16 @@ pub data ListedChange is Json {
 
 pub fn Model.listed_changes(self) -> List<ListedChange> { @changes }
 
-pub data ListedBuilding is Json { id: Int, flood_mm: Int }
+pub data ListedBuilding is Json { id: Int, address: Text, flood_mm: Int }
+
+fn Model.address(self, house: Int) -> Text { addresses[@buildings[house].spelling] }
 
 pub fn Model.listed_buildings(self) -> List<ListedBuilding> {
-  rows(house_count)
-    .filter(house => not @buildings[house].is_deleted)
-    .map(house => ListedBuilding { id: house + 1, flood_mm: @buildings[house].flood })
+  rows(house_count).filter(house => not @buildings[house].is_deleted).map(house => ListedBuilding {
+    id: house + 1,
+    address: @address(house),
+    flood_mm: @buildings[house].flood,
+  })
 }
 
 pub data ListedReading is Json { id: Int, building_id: Int, marker_id: Int, rise_mm: Int }
@@ -339,6 +351,7 @@ pub data ListedReport is Json {
   id: Int,
   revision: Int,
   building_id: Int,
+  address: Text,
   reading_id: Int,
   marker_id: Int,
   marker_mm: Int,
@@ -363,6 +376,7 @@ fn Model.reports_on(self, house: Int) -> List<ListedReport> {
       id: chain[i].id,
       revision: chain[i].revision,
       building_id: house + 1,
+      address: addresses[figures.spelling],
       reading_id: figures.reading + 1,
       marker_id: figures.entry + 1,
       marker_mm: figures.height,
@@ -394,6 +408,7 @@ pub fn Model.reports(self) -> List<ListedReport> {
 
 pub data ListedCrossing is Json {
   building_id: Int,
+  address: Text,
   side: Text,
   is_signed: Bool,
   report_id: Int,
@@ -412,6 +427,7 @@ fn Model.crossing(self, house: Int) -> ListedCrossing? {
   (before, after) = (reports[at], reports[at + 1])
   ListedCrossing {
     building_id: house + 1,
+    address: @address(house),
     side: newest.side,
     is_signed: after.status != "draft",
     report_id: after.id,
@@ -451,6 +467,7 @@ pub data ListedShift is Json { marker_id: Int, from_mm: Int?, to_mm: Int }
 
 pub data ListedFloor is Json {
   building_id: Int,
+  address: Text,
   marker_id: Int,
   old_floor_mm: Int,
   floor_mm: Int,
@@ -492,6 +509,7 @@ fn Model.moved_floor(self, after: Model, house: Int) -> ListedFloor? {
   signed = reports.filter(report => report.status != "draft")
   ListedFloor {
     building_id: house + 1,
+    address: @address(house),
     marker_id: @survivor(now.marker_id - 1) + 1,
     old_floor_mm: was.floor_mm,
     floor_mm: now.floor_mm,
