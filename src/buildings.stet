@@ -75,6 +75,12 @@ fn correct_address(
   id: Id<Buildings>,
   new: Address,
 ) -> Outcome {
+  // It refreshes this building's draft, and no other's.
+  claim if succeeds { drafts.refresh returned _ }
+  claim before drafts.refresh(_, building_ids) {
+    building_ids.size == 1 and building_ids[0] == id.value
+  }
+
   tx.execute("""
     update {access.edit_buildings(keeper)}
     set address = {new.address}, first_address = coalesce(first_address, address)
