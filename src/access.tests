@@ -75,11 +75,12 @@ fn set_up(name: Str) -> Customer {
   markers = [3000, 2900, 10, 20, 30].map(height => practice.add_marker(height))
   building = practice.survey(markers[0], 250)
   _ = practice.issue(building)
+  _ = practice.correct_address(building, "2 Shore Road")
+  _ = practice.issue(building)
   _ = practice.merge(markers[0], into: markers[1])
   _ = practice.correct(markers[1], 2800)
   _ = practice.apply(practice.propose([(markers[1], 2750)]))
   _ = practice.set_flood_level(building, 3100)
-  _ = practice.correct_address(building, "2 Shore Road")
   _ = practice.retire(markers[2])
   _ = practice.survey(markers[1], 0)
   _ = practice.add_building(0)
