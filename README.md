@@ -16,6 +16,10 @@ It needs Postgres 14 or later. `stet build` writes the program to tmp/main.
 That serves http://127.0.0.1:8080 on a development database. For your own, set DATABASE_URL and run
 the program by itself. HOST and PORT say where it listens, and HOSTS lists the names it answers to.
 
+To upgrade from a build that couldn't correct addresses, stop all of its copies first. It can't work
+with reports that have their own address, and won't start again once they do. Copying the addresses
+to 40,000 reports took 2 to 4 seconds.
+
 This signs a report on a floor that's 50 mm above the flood level, and then finds that its marker
 is 80 mm lower than was thought:
 
@@ -114,6 +118,8 @@ waiting changes have used up the server's connections (SQL_POOL). A change has t
 a request's 30 seconds, or it's rolled back. A correction that replaced 20,000 signed reports took
 6 seconds on four cores, with crews at work. Applying a re-leveling of that size, on 500 markers,
 took about a third longer. Proposing it, which also takes a turn, and each read took under a second.
+Each report has a copy of its address, so with 500 four-byte characters in every address, a
+correction of that size took 9 to 13 seconds. Correcting one address took about 20 ms.
 
 ## How it's checked
 The numbers are those of the rules in NOTES.md.
@@ -124,7 +130,10 @@ These hold for all inputs. No proof sees what a SQL statement does, so each stop
   lower than the flood level (5, src/heights.stet).
 - Given a building's facts, its newest signed report and its draft, the step that's chosen leaves a
   draft of those facts, unless the signed report already has them or there's no reading (3,
-  src/reissue.stet). Loading those and saving the step are only tested.
+  src/reissue.stet). The address is one of those facts (15). Loading them and saving the step are
+  only tested.
+- Correcting an address only succeeds after refreshing that building's draft, and asks to refresh no
+  other's (3 and 14, src/buildings.stet). What it saves is only tested.
 - The signing route only tries to sign the report and the revision that the request names, and only
   after finding that report to be a draft with that revision (4, src/reports.stet). No other route
   uses the function that opens a draft for signing. The statements that find and sign it, and that
@@ -149,13 +158,14 @@ These hold for all inputs. No proof sees what a SQL statement does, so each stop
 ### Checked by the database
 These are checked at each commit, whoever makes it (src/database.stet), and src/database.tests tries
 to break them by plain SQL.
-- A signed report isn't changed or deleted, and nor is its reading. The address, zero level and
-  surveyor's name that it shows don't change, and its marker isn't swapped for another (1).
+- A signed report isn't changed or deleted, and nor is its reading. It has its own copy of the address.
+  The zero level and surveyor's name that it shows don't change, and its marker isn't swapped for
+  another (1).
 - A building's reports form one chain, in the order of their ids, so each has at most one replacement (2).
-- A building's newest report has its newest reading, its marker's height and its flood level (3),
-  and every report's arithmetic is right (5).
-- A draft's figures don't change without a higher revision. A report begins as a draft, signing it
-  changes no figure, and the account that signs is a surveyor's (4).
+- A building's newest report has its address, its newest reading, its marker's height and its flood
+  level (3), and every report's arithmetic is right (5).
+- A draft's address and figures don't change without a higher revision. A report begins as a draft,
+  signing it changes none of those, and the account that signs is a surveyor's (4).
 - Merged entries share a datum, and so do a reading's marker and building. A report names its
   reading's marker, or another entry of that marker (6).
 - A marker that a reading depends on isn't deleted (7).
@@ -164,6 +174,7 @@ to break them by plain SQL.
   A merge isn't undone (8).
 - A re-leveling isn't marked as applied without one line of history for each of its markers, with
   its heights, and no line names a proposal (11, 12).
+- A building's first address, which stamps go by, isn't lost or changed (11).
 - An applied re-leveling and its rows aren't changed, added to or deleted (13).
 
 The database can't tell who is at the keyboard, or what they saw. Someone who can write to it
@@ -185,12 +196,17 @@ tables can drop the rules.
   making separate corrections in a copy of the register, and refuses a stamp exactly when the preview
   differs. Apart from the model, each run checks that applying moves just the floors that were
   listed, to where they were listed, or else moves none (11).
+- **Corrected addresses,** in the same runs. Apart from the model, each run checks that correcting
+  one changes no marker, reading, floor, flood level, signed report, other building or its reports,
+  and nothing in a crossing but its address (14). A register from before addresses could be
+  corrected keeps its reports' addresses and its stamps (1, 13).
 - **Access:** who may call each route, including routes that are added later, that a crew member's
   token and the admin's can't tell whether a report has been signed, that no token is stored, and
   that nothing is saved with a token once it has been revoked or replaced.
 - **Input:** a fraction of a millimeter, or a height beyond 10 km, is refused wherever it's sent.
-- **Races,** in a few orders each, and crashes and retries during a correction or a re-leveling.
-  test/largest.py runs the built server with 600 signed reports on one marker, and then corrects one
-  with 20,000 while crews enter readings. It merges that one, and checks that searching it is about
-  as quick as listing every row. test/releveling.py times the reads and the applying of a
-  re-leveling with 500 markers and 20,000 signed reports. Both need psql.
+- **Races,** in a few orders each, and crashes and retries while correcting a marker or an address,
+  or applying a re-leveling. test/largest.py runs the built server with 600 signed reports on one
+  marker, and corrects 100 of their addresses. It then corrects a marker with 20,000 while crews
+  enter readings, merges that one, and checks that searching it is about as quick as listing every
+  row. test/releveling.py times the reads and the applying of a re-leveling with 500 markers and
+  20,000 signed reports. Both need psql.
