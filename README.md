@@ -206,7 +206,7 @@ tables can drop the rules.
 - **Input:** a fraction of a millimeter, or a height beyond 10 km, is refused wherever it's sent.
 - **Races,** in a few orders each, and crashes and retries while correcting a marker or an address,
   or applying a re-leveling. test/largest.py runs the built server with 600 signed reports on one
-  marker, and corrects 100 of their addresses. It then corrects a marker with 20,000 while crews
-  enter readings, merges that one, and checks that searching it is about as quick as listing every
-  row. test/releveling.py times the reads and the applying of a re-leveling with 500 markers and
-  20,000 signed reports. Both need psql.
+  marker, and then corrects one with 20,000 while crews enter readings. It merges that one, and
+  checks that searching it is about as quick as listing every row. test/releveling.py times the
+  reads and the applying of a re-leveling with 500 markers and 20,000 signed reports.
+  test/addresses.py gives 100 buildings with signed reports the longest address. All need psql.

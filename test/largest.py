@@ -54,22 +54,6 @@ def run(surveyor):
     assert undone["drafts"] == {"prepared": 0, "recomputed": 0, "withdrawn": BUILDINGS}
     assert listed("listing reports", "/reports?limit=200") == sorted(signed, key=lambda r: r["id"])
 
-    # The street is renumbered with the longest addresses, and then that's undone.
-    def readdress(address):
-        def put(report):
-            path = f"/buildings/{report['building_id']}/address"
-            return call(surveyor, "PUT", path, {"address": address})["drafts"]
-
-        with ThreadPoolExecutor(4) as pool:
-            return timed("correcting 100 addresses", lambda: list(pool.map(put, signed[:100])))
-
-    assert readdress("🏡" * 500) == [{"prepared": 1, "recomputed": 0, "withdrawn": 0}] * 100
-    local.connection.close()
-    for status, address in [("must_reissue", "🏠" * 500), ("draft", "🏡" * 500)]:
-        reports = every_item(surveyor, f"/reports?status={status}")
-        assert [report["address"] for report in reports] == [address] * 100
-    assert readdress("🏠" * 500) == [{"prepared": 0, "recomputed": 0, "withdrawn": 1}] * 100
-
     # Sixteen callers measure again, and the marker is corrected several times meanwhile.
     def measure_or_correct(i):
         if i % 40 == 20:
