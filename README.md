@@ -125,35 +125,37 @@ correction of that size took 9 to 13 seconds. Correcting one address took about 
 The numbers are those of the rules in NOTES.md.
 
 ### Proved
-These hold for all inputs. No proof sees what a SQL statement does, so each stops at the database.
-- A floor's height is exactly the marker's plus the reading, and it's `below` exactly when it's
-  lower than the flood level (5, src/heights.stet).
-- Given a building's facts, its newest signed report and its draft, the step that's chosen leaves a
-  draft of those facts, unless the signed report already has them or there's no reading (3,
-  src/reissue.stet). The address is one of those facts (15). Loading them and saving the step are
-  only tested.
-- Correcting an address only succeeds after refreshing that building's draft, and asks to refresh no
-  other's (3 and 14, src/buildings.stet). What it saves is only tested.
-- The signing route only tries to sign the report and the revision that the request names, and only
-  after finding that report to be a draft with that revision (4, src/reports.stet). No other route
-  uses the function that opens a draft for signing. The statements that find and sign it, and that
-  a valid signature is accepted, are only tested.
-- A route for surveyors, for field workers or for the office admits only its roles, and never the
-  admin's (4, src/access.stet). A caller who can change the register is admitted exactly when they
-  have the role and their wait for a turn has succeeded. The statement that waits, finding a token's
-  account and role, and that each route asks for the right kind of caller, are only tested.
-- `POST /readings` only tries to save a reading after finding its marker to be neither retired nor
-  merged (10, src/readings.stet). No other route can open the readings for writing. The statements that
-  find the marker and save the reading are only tested.
-- A merge only tries to change a marker after finding both entries, and never when it found a
-  retired duplicate and a live survivor, unless the request has `"reinstate": true` (10,
-  src/corrections.stet). What its statements find and save, that other merges go through, and that
-  no other route reinstates a marker, are only tested.
-- A re-leveling is only carried out after finding it to be `proposed`, with the stamp that the
-  request has (11 and 12, src/relevelings.stet). No other route can open its record's rows for
-  writing. Proposing opens no marker or history for writing, and refreshes no draft (12). Working out
-  the status, the preview and the stamp, what's then saved, and that a valid stamp is accepted, are
-  only tested. That the counts of drafts come out as previewed is checked on every call.
+These hold for all inputs, but no proof sees what a SQL statement does. So the proofs cover what the
+server decides from the rows that it has found. Finding the right rows and saving the result are only
+tested, and so is that a valid signature, reading, merge or stamp is accepted.
+- **Floors.** A report's floor is worked out as exactly the marker's height plus the reading. It's
+  `below` exactly when it's lower than the flood level (5, src/heights.stet).
+- **Drafts.** Refreshing a building leaves a draft with today's address, reading, marker height and
+  flood level. It leaves none if the newest signed report already has those, or there's no reading
+  (3 and 15, src/reissue.stet). That each change refreshes every building that it affects isn't
+  proved, but the database refuses a change that leaves a report out of date.
+- **Addresses.** Correcting an address refreshes that building, and no other (3 and 14,
+  src/buildings.stet). That the draft gets the new address, and that nothing else changes, aren't
+  part of this proof.
+- **Signing.** The signing route only signs the report that the request names, and only if that's a
+  draft with the request's revision (4, src/reports.stet). It's the database that checks that a
+  draft can't change without a new revision.
+- **Roles.** A route that asks for certain roles admits no others, and never the admin. Whoever
+  changes the register first waits for a turn (4, src/access.stet). That each route asks for the
+  right roles, and that only the admin manages accounts, are only tested.
+- **Readings.** `POST /readings` takes no reading from a retired marker or a merged entry (10,
+  src/readings.stet).
+- **Merges.** A retired entry isn't merged into a live one unless the request has
+  `"reinstate": true` (10, src/corrections.stet). That no other route reinstates a marker is only
+  tested.
+- **Re-levelings.** One is only applied if it's still `proposed`, and has the stamp that the request
+  gives. Proposing one changes no marker or history, and refreshes no draft (11 and 12,
+  src/relevelings.stet). The preview's floors, sides and stamp are worked out in SQL, so it's only
+  tested that applying does what was shown. Its counts of drafts are checked on every call.
+
+Signing a report, adding a reading and recording a re-leveling's buildings each have a function in
+src/access.stet, and it's proved that only the one route uses each (src/main.stet). That doesn't rule
+out a second such function, as there is for deleting a reading.
 
 ### Checked by the database
 These are checked at each commit, whoever makes it (src/database.stet), and src/database.tests tries
