@@ -51,3 +51,72 @@ These aren't counted as bugs, but each could hurt a user.
   Each took 4 to 6 s to apply, and reading a whole list took about 2 s at most.
 
 An upgrade from an older build wasn't tried.
+
+## 2027-01-07, of 8a5ef89
+The code is the same as in the review above, so this one looked elsewhere: at upgrades, backups, a
+failing database, lopsided registers and the database's own checks. It found no new wrong answer from
+a route, and one small bug that takes direct access to the database. The 500 above is still there.
+Everything was run on the built server, on Postgres 15.
+
+### Bug: the database takes an applied re-leveling that corrected nothing
+**Input.** Add a surveyor, a datum and marker 1 at 3000. Then, in psql, as an import might:
+
+    insert into releveling (reason, marker_ids, to_mm, from_mm, building_count, applied_by, applied_at)
+    values ('x', '{1}', '{2900}', '{3000}', 0, 1, now());
+
+**The right answer** is a refusal. README.md says that a re-leveling "isn't marked as applied without
+one line of history for each of its markers", and that this is checked at each commit, "whoever makes
+it". Marking a proposal as applied by `update` is refused. README.md admits that a re-leveling's rows
+can be made up, but not that its history can be left out.
+
+**What it did.** It committed. `GET /relevelings/1` shows it as `applied`, taking marker 1 from 3000 to
+2900, while the marker is still at 3000 and has no line for it. Neither the route nor SQL can then
+delete the record.
+
+Likewise, README.md says that a marker isn't retired without a line of history. But after merging
+entry 2 into 1, `update marker set is_retired = true where id = 2` commits. The entry then reads as
+retired and its survivor as live, with no line for that.
+
+### For the owner to decide
+These aren't counted as bugs, but each could hurt a user.
+- **Does a re-leveling have to be quick when one marker has all of the readings?** README.md's 8 s or
+  so is for 20,000 reports spread over 500 markers. With them all on one of the 500, it took 15 to
+  21 s. If they also all have the same rise, far fewer are too many. Enter 500 markers, and 5,000
+  signed buildings that are each 250 above marker 1. Wait 90 s, and re-level all 500. Applying got a
+  503 after 31 s and saved nothing, and a new building that waited behind it got a 503 too. A second
+  try took 6 s in one run, but in another all five failed. It isn't counted because a real town is
+  unlikely to be so uniform: with 1% of the rises different, it took under 3 s.
+- **Should a proposal's rows come with their stamp?** Only the proposal has it, so nothing ties it to
+  the rows that were read. A row showed `"crosses": false`, the flood level then changed, and the stamp
+  that was fetched next applied the re-leveling with `"crosses": true`. It's safe to fetch the stamp
+  before the rows, but README.md doesn't say to.
+- **Should a crossing show today's floor?** It shows today's address, but the floor of the report
+  that crossed. A building went from 3250 to 3150 and then to 2650, with each report signed.
+  `/crossings` still gave 3150 against a flood level of 3200, from a report that's superseded. A
+  clerk could read that as 50 mm under, when it's 550.
+- **Should an empty filter be refused?** `/reports?marker_id=` and `/crossings?side=` list everything,
+  as an unknown filter does. A script with an unset variable would get the whole register.
+- **Should an old copy that's left running in an upgrade fail its health check?** README.md says to
+  stop it first. One that wasn't stopped gave a 500 for reading or signing a report and for correcting
+  a marker, while `/healthz` said "ok". It never showed a wrong address.
+
+### What was tried, and held
+- Eight upgrades, from ef4b97c, 9bed437 and ce1c3dd, directly and through each in turn, with 500 random
+  steps on each build. Every list, history, preview, stamp and idempotency key read the same
+  afterward, and no request got a 5xx. The old builds then refused to start.
+- Upgrading 40,000 reports from ef4b97c, with the server killed partway, several times. Nothing changed
+  in what it showed, and the database's checks were back on.
+- `pg_dump` and `pg_restore` of two registers, which read the same, took more changes, and still
+  refused an edit to a signed report. So did plain SQL that tried to unsign one, or to `truncate`.
+- A correction of 10,000 reports while its database connection was cut, its caller hung up, its server
+  was told to stop, or its server was frozen. Each was saved whole or not at all, and a retry was saved
+  once. A frozen copy held up another's writes for 3 s.
+- Revoking a token while 60 callers wrote with it, which took 50 ms, and nothing was saved afterward.
+- One idempotency key from two accounts, and repeats after a deletion or a new token. Repeated JSON
+  fields and filters, heights such as `3e3` and `3.000`, datums that differ only in how they're
+  encoded, HOSTS, and a pool of one connection. No token was in the log.
+- A building measured and signed 1,000 times, 40 re-levelings of 499 markers, a chain of 400 merges,
+  and registers with fresh, stale and no statistics. The slowest list was a preview of 20,000 rows just
+  after a restore, at 11 s for all of its pages.
+
+A connection pooler, a failover and other versions of Postgres weren't tried.
