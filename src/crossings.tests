@@ -1,6 +1,6 @@
 import keys
 import server/scenarios
-import ./scenes { Practice, test_keys, with_practice }
+import ./scenes { Practice, redrafted, test_keys, with_practice }
 
 with scenarios
 with Keys, keys.KeyChecks = test_keys()
@@ -63,4 +63,37 @@ test "a crossing takes a corrected address, and is otherwise as it was" {
     expect crossed(practice) == [building]
     expect practice.clerk.get("/crossings").body == before.replace("1 Shore Road", "2 Hill Street")
   })
+}
+
+test "a crossing shows how far under its floor is today" {
+  with_practice(practice => {
+    marker = practice.add_marker(3000)
+    building = practice.survey(marker, 250)
+    _ = practice.issue(building)
+    _ = practice.correct(marker, 2900)
+    expect figures(practice, "is_signed floor_mm today_floor_mm today_flood_mm")
+      == "false 3150 3150 3200"
+
+    replacement = practice.issue(building)
+    _ = practice.correct(marker, 2400)
+    expect figures(practice, "report_id is_signed old_floor_mm floor_mm today_floor_mm")
+      == "{replacement} true 3250 3150 2650"
+    before = practice.clerk.get("/crossings").body
+    _ = practice.issue(building)
+    expect practice.clerk.get("/crossings").body == before
+
+    _ = practice.set_flood_level(building, 3300)
+    expect figures(practice, "flood_mm today_flood_mm today_floor_mm") == "3200 3300 2650"
+    expect redrafted(practice.set_flood_level(building, 3200)) == [0, 0, 1]
+    expect practice.clerk.get("/crossings").body == before
+
+    _ = practice.correct_address(building, "2 Hill Street")
+    expect practice.clerk.get("/crossings").body == before.replace("1 Shore Road", "2 Hill Street")
+  })
+}
+
+// Returns these fields of the first crossing, with spaces between them.
+fn figures(practice: Practice, names: Str) -> Text {
+  page = practice.clerk.get("/crossings")
+  names.words().map(name => page.json_at("items.0.{name}")).join(" ")
 }
