@@ -4,8 +4,8 @@ import keys
 import random
 import server/scenarios { Reply }
 import ./model {
-  Action, ListedBuilding, ListedCrossing, ListedFloor, ListedMarker, ListedReport, Model, ShownPlan,
-  foreign_entry,
+  Action, ListedBuilding, ListedCrossing, ListedFloor, ListedMarker, ListedReading, ListedReport,
+  Model, ShownPlan, foreign_entry,
 }
 import ./scenes { Practice, redrafted, refusal, test_keys, with_practice }
 
@@ -184,6 +184,20 @@ fn apart_from_address(practice: Practice, building: Int) -> List<Text> {
   kept
 }
 
+// A crossing has the floor and the flood level that the register gives today, whatever any report
+// says.
+fn expect_crossings_of_today(practice: Practice) {
+  clerk = practice.clerk
+  for row in json.decode<List<ListedCrossing>>(clerk.get("/crossings").json_at("items")) {
+    readings = clerk.get("/readings?building_id={row.building_id}").json_at("items")
+    [.., newest] = json.decode<List<ListedReading>>(readings) else panic("it has been measured")
+    marker_mm = clerk.get("/markers/{newest.marker_id}").int_at("height_mm")
+    expect row.today_floor_mm == marker_mm + newest.rise_mm
+    expect row.today_flood_mm == clerk.get("/buildings/{row.building_id}").int_at("flood_mm")
+    expect (row.side == "below") == (row.today_floor_mm < row.today_flood_mm)
+  }
+}
+
 // The model could share a mistake with the server, so this goes by the server's replies alone.
 fn expect_no_harm(practice: Practice, action: Action, newest_plan_id: Int, take_action: fn()) {
   retired = listed_markers(practice).filter(entry => entry.is_retired)
@@ -205,6 +219,8 @@ fn expect_no_harm(practice: Practice, action: Action, newest_plan_id: Int, take_
     }
     else => take_action()
   }
+
+  expect_crossings_of_today(practice)
 
   // An entry only comes back into use when the surveyor asks to reinstate its marker.
   for entry in listed_markers(practice).filter(entry => not entry.is_retired) {

@@ -417,6 +417,8 @@ pub data ListedCrossing is Json {
   old_report_id: Int,
   old_floor_mm: Int,
   old_flood_mm: Int,
+  today_floor_mm: Int,
+  today_flood_mm: Int,
 }
 
 // The latest crossing follows the last report that's on the other side from the newest.
@@ -436,6 +438,8 @@ fn Model.crossing(self, house: Int) -> ListedCrossing? {
     old_report_id: before.id,
     old_floor_mm: before.floor_mm,
     old_flood_mm: before.flood_mm,
+    today_floor_mm: newest.floor_mm,
+    today_flood_mm: newest.flood_mm,
   }
 }
 
