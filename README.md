@@ -86,6 +86,9 @@ A *datum* is a zero level, such as NAVD88.
 - A report's `status` is `draft`, and once it's signed, `current`, `must_reissue` (its replacement
   is a draft) or `superseded` (its replacement is signed). Only `status` and `replacement_id`, which
   come from the replacement, differ when a signed report is read again.
+- A crossing's `floor_mm` and `flood_mm` are from the report that crossed, which may have been
+  replaced since. Its `today_floor_mm` and `today_flood_mm` are from the building's newest report,
+  signed or not.
 - Merged entries are one marker. `?marker_id` takes any of them, and finds the readings or reports
   of them all. Each still shows the entry that it names. An unknown id finds nothing.
 - A history has the lines of all the marker's entries, oldest first, whichever entry is named. A
@@ -192,8 +195,8 @@ tables can drop the rules.
   buildings and readings, and the markers' histories. This is also what shows that valid requests
   are accepted, that a draft names the surviving entry, and that a search or a history has the rows
   of all of a marker's entries and no others (8, 9). Apart from the model, each run checks that a
-  search finds every report that a correction made untrue (9), and that an entry stays retired
-  until it's reinstated (10).
+  search finds every report that a correction made untrue (9), that an entry stays retired
+  until it's reinstated (10), and that each crossing has today's floor and flood level (16).
 - **Re-levelings,** in the same runs, with fresh and stale stamps. The model works out a preview by
   making separate corrections in a copy of the register, and refuses a stamp exactly when the preview
   differs. Apart from the model, each run checks that applying moves just the floors that were

@@ -12,6 +12,7 @@ import ./paging { Paging }
 pub fn add_routes(edit router: http.Router<Who>) { router.read("GET /crossings", list_crossings) }
 
 // `report_id` is the replacement, and the fields that begin with `old` are from what it replaces.
+// Those that begin with `today` are from the building's newest report, signed or not.
 data Crossing is Json, Row {
   building_id: Int,
   address: Text,
@@ -23,20 +24,27 @@ data Crossing is Json, Row {
   old_report_id: Int,
   old_floor_mm: Int,
   old_flood_mm: Int,
+  today_floor_mm: Int,
+  today_flood_mm: Int,
 }
 
 // A building is listed once, with its latest crossing, so `side` is the one that it's on now.
 fn latest_crossings(office: Office) -> sql.Rows<Crossing> {
   reports = access.reports(office)
   """
-    select distinct on (report.building_id) report.building_id, building.address, report.side,
-      report.signed_at is not null as is_signed,
-      report.id as report_id, report.floor_mm, report.flood_mm,
-      earlier.id as old_report_id, earlier.floor_mm as old_floor_mm, earlier.flood_mm as old_flood_mm
-    from {reports}
-    join {reports} earlier on earlier.id = report.replaces and earlier.side <> report.side
-    join {access.buildings()} on building.id = report.building_id
-    order by report.building_id, report.id desc
+    select crossing.*, newest.floor_mm as today_floor_mm, newest.flood_mm as today_flood_mm
+    from (
+      select distinct on (report.building_id) report.building_id, building.address, report.side,
+        report.signed_at is not null as is_signed,
+        report.id as report_id, report.floor_mm, report.flood_mm,
+        earlier.id as old_report_id, earlier.floor_mm as old_floor_mm, earlier.flood_mm as old_flood_mm
+      from {reports}
+      join {reports} earlier on earlier.id = report.replaces and earlier.side <> report.side
+      join {access.buildings()} on building.id = report.building_id
+      order by report.building_id, report.id desc) crossing
+    cross join lateral (
+      select * from {reports} where report.building_id = crossing.building_id
+      order by report.id desc limit 1) newest
     """
 }
 
