@@ -290,6 +290,43 @@ test "a re-leveling is applied as it was read, and goes on showing what it did" 
   })
 }
 
+test "each page of buildings comes with the stamp of the moment that it was read" {
+  with_practice(practice => {
+    (b, c) = (practice.add_marker(3000), practice.add_marker(3000))
+    for rise in [250, 400] { _ = practice.issue(practice.survey(b, rise)) }
+    moves = "building_id old_floor_mm floor_mm crosses"
+
+    proposal = practice.propose([(b, 2970)])
+    first = practice.floors_of(proposal, "?limit=1")
+    old_stamp = proposal.text_at("stamp")
+    expect fields(first, moves) == ["1 3250 3220 false"] and first.text_at("stamp") == old_stamp
+    expect practice.floors_of(proposal, "?crosses=true").body
+      == "\{\"items\":[],\"stamp\":\"{old_stamp}\"}"
+
+    _ = practice.set_flood_level(2, 3380)
+    second = practice.floors_of(proposal, "?limit=1&after={first.text_at("next")}")
+    new_stamp = second.text_at("stamp")
+    expect fields(second, moves) == ["2 3400 3370 true"] and new_stamp != old_stamp
+    expect practice.reread(proposal).text_at("stamp") == new_stamp
+    expect practice.floors_of(proposal, "?limit=1").body == first.body.replace(old_stamp, new_stamp)
+
+    expect refusal(practice.apply_stamp(1, old_stamp)) == "409 preview_changed"
+    applied = practice.apply_stamp(1, new_stamp)
+    expect (applied.status(), applied.int_at("crossed")) == (200, 1)
+    for query in ["?limit=1", "?limit=1&after={first.text_at("next")}", "?report_status=draft"] {
+      expect practice.floors_of(applied, query).text_at("stamp") == new_stamp
+    }
+
+    record = practice.apply(practice.propose([(c, 2900)]))
+    voided = practice.propose([(c, 2800)])
+    expect practice.surveyor.delete("/markers/{c}").status() == 204
+    expect [record, voided].map(read => practice.reread(read).text_at("status"))
+      == ["applied", "void"]
+    expect practice.floors_of(voided).json_at("items") == "[]"
+    expect practice.floors_of(voided).text_at("stamp") == practice.reread(voided).text_at("stamp")
+  })
+}
+
 test "a retired marker is re-leveled with all its entries, and stays retired" {
   with_practice(practice => {
     (marker, entry) = (practice.add_marker(3000), practice.add_marker(3000))
