@@ -43,7 +43,8 @@ fn send(practice: Practice, register: Model, action: Action) -> Reply? {
 
 fn look_at_plan(practice: Practice, edit register: Model, plan: Int) {
   if not register.has_plan(plan) { return }
-  register.look_at_plan(plan, practice.surveyor.get("/relevelings/{plan + 1}").text_at("stamp"))
+  page = practice.surveyor.get("/relevelings/{plan + 1}/buildings")
+  register.look_at_plan(plan, page.text_at("stamp"))
 }
 
 // Takes the action on the server and in the model, and compares the reply.
@@ -100,8 +101,10 @@ fn compare_lists(practice: Practice, register: Model) {
 
 fn compare_plan(practice: Practice, register: Model, plan: Int) {
   path = "/relevelings/{plan + 1}"
-  expect json.decode<ShownPlan>(practice.clerk.get(path).body) == register.shown_plan(plan)
-  expect_list(practice, "{path}/buildings", register.listed_floors(plan))
+  (shown, page) = (practice.clerk.get(path), practice.clerk.get("{path}/buildings"))
+  expect json.decode<ShownPlan>(shown.body) == register.shown_plan(plan)
+  expect json.decode<List<ListedFloor>>(page.json_at("items")) == register.listed_floors(plan)
+  expect page.text_at("stamp") == shown.text_at("stamp")
 }
 
 // A run is checked for these once, at its end, since they'd double its requests.

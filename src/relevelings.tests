@@ -495,6 +495,30 @@ test "a read that races the applying sees the proposal or its record, and never 
   })
 }
 
+// The change lands before, between or after each of the statements that read the page.
+test "the stamp of a page that races a change applies just what the page showed, or nothing" {
+  set_time_limit(5m)
+  delay = 100ms * each(0..30)
+  with_practice(practice => {
+    proposal = propose_for_town(practice)
+    scenarios.set_peer("sql", :slow(100ms))
+    replies = tasks.map_index(2, i => {
+      scenarios.wait(if i == 0 { delay } else { 2s })
+      if i == 0 { practice.set_flood_level(2, 3450) } else { practice.floors_of(proposal) }
+    })
+
+    scenarios.set_peer("sql", :ok)
+    shown = fields(replies[1], "building_id crosses")
+    applied = practice.apply_stamp(1, replies[1].text_at("stamp"))
+    if shown.has("2 true") {
+      expect applied.status() == 200
+      expect fields(practice.floors_of(applied), "building_id crosses") == shown
+    } else {
+      expect refusal(applied) == "409 preview_changed"
+    }
+  })
+}
+
 // A read that waited for a turn would have crews wait for it in theirs.
 test "a read takes no turn" {
   path = each("/relevelings", "/relevelings/1", "/relevelings/1/buildings")
