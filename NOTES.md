@@ -29,6 +29,7 @@
 15. A building that has been measured can get a report with its corrected address without being
     measured again.
 16. A crossing always shows its building's floor and flood level as they are today.
+17. Applying with the stamp that came with a page does just what that page showed, or nothing.
 
 ## Other rules
 - A height or a reading is within 10 km of zero, and one with a fraction of a millimeter is refused.

@@ -75,7 +75,7 @@ A *datum* is a zero level, such as NAVD88.
 | `POST /relevelings` | surveyor | `reason`, and `markers`, a list of 1 to 500 `{marker_id, height_mm}` |
 | `GET /relevelings`, `/relevelings/:id` | surveyor, clerk | |
 | `GET /relevelings/:id/buildings` | surveyor, clerk | `?crosses`, `?report_status` |
-| `POST /relevelings/:id/apply` | surveyor | `stamp`, from the proposal that was read |
+| `POST /relevelings/:id/apply` | surveyor | `stamp`, from the rows that were read |
 | `DELETE /relevelings/:id` | surveyor | |
 
 - A reading makes or recomputes its building's draft. A correction, a merge, a new flood level and a
@@ -105,9 +105,14 @@ A *datum* is a zero level, such as NAVD88.
   signed report's `signed_report_id` and `report_status`. It `crosses` if that report has the other
   side. Once the re-leveling is applied, only `report_status` changes, so
   `?report_status=must_reissue` lists what's left to reissue.
+- Each page of its `buildings` has a `stamp` beside `items`, even if it's empty. That's the whole
+  re-leveling's stamp at the moment that those rows were read, whatever the filters. **Apply with the
+  stamp that came with the rows, and start again if two pages' stamps differ.** A stamp that's
+  fetched afterward may cover a change that you haven't read.
 - Applying gets a 409 with `already_applied`, `releveling_void` or `preview_changed`, in that order.
-  After the last, read the proposal again for its new stamp. Each marker gets a `corrected` line of
-  history with a `releveling_id`, which other lines leave out. An applied one can't be deleted.
+  After the last, read the rows again, which come with the new stamp. Each marker gets a `corrected`
+  line of history with a `releveling_id`, which other lines leave out. An applied one can't be
+  deleted.
 - A list is `{"items": […], "next": …}`, with up to 200 items. Pass `next` as `?after` for more.
 - A filter that a route doesn't have is ignored.
 - A refusal is `{"error": …}`. One that the register makes also has a `code`, such as a 409 with
@@ -200,7 +205,8 @@ tables can drop the rules.
 - **Re-levelings,** in the same runs, with fresh and stale stamps. The model works out a preview by
   making separate corrections in a copy of the register, and refuses a stamp exactly when the preview
   differs. Apart from the model, each run checks that applying moves just the floors that were
-  listed, to where they were listed, or else moves none (11).
+  listed, to where they were listed, or else moves none (11). A page that races a change has the
+  stamp of the rows that it shows (17).
 - **Corrected addresses,** in the same runs. Apart from the model, each run checks that correcting
   one changes no marker, reading, floor, flood level, signed report, other building or its reports,
   and nothing in a crossing but its address (14). A register from before addresses could be

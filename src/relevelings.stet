@@ -1,5 +1,6 @@
 // A re-leveling corrects many markers at once. It begins as a proposal, which changes nothing.
 import error
+import format
 import json { Json }
 import sql { Row }
 import server/db { Page, Tx }
@@ -126,17 +127,21 @@ fn show_releveling(office: Office, edit tx: Tx, id: Id<Relevelings>) -> Releveli
 
 data Filter is http.Query { crosses: Bool? = none, report_status: reports.Status? = none }
 
+// The stamp is the whole re-leveling's. A `query` reads one snapshot, so it belongs to these rows.
+data StampedPage is Json { page: format.Flat<Page<Listed>>, stamp: Text }
+
 fn list_buildings(
   office: Office,
   edit tx: Tx,
   id: Id<Relevelings>,
   filter: Filter,
   paging: Paging,
-) -> Page<Listed> {
+) -> StampedPage {
   var rows = floors.with_statuses(office, floors_of(office, find(edit tx, office, id)))
   if filter.crosses is some(crosses) { rows = rows.where("crosses = {crosses}") }
   if filter.report_status is some(status) { rows = rows.where("report_status = {status}") }
-  tx.page<Listed>(rows, "building_id", paging.page())
+  page = tx.page<Listed>(rows, "building_id", paging.page())
+  StampedPage { page: format.Flat(page), stamp: show_releveling(office, edit tx, id).stamp }
 }
 
 // ## Proposing
