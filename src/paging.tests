@@ -53,3 +53,71 @@ test "a stray mark in a list's query is harmless, and other routes ignore their 
     for path in ["/markers/1?x=1", "/healthz?x=1"] { expect clerk.get(path).status() == 200 }
   })
 }
+
+// Each list, and the filters that README.md gives it.
+const lists: List<(Text, Text)> = [
+  ("/accounts", ""),
+  ("/datums", ""),
+  ("/markers", "datum_id"),
+  ("/markers/1/history", ""),
+  ("/buildings", ""),
+  ("/readings", "building_id marker_id"),
+  ("/reports", "building_id marker_id status"),
+  ("/crossings", "side is_signed"),
+  ("/relevelings", ""),
+  ("/relevelings/1/buildings", "crosses report_status"),
+]
+
+// Each filter of any list, with a value that no row has.
+const misses: List<(Text, Text)> = [
+  ("datum_id", "9"),
+  ("building_id", "9"),
+  ("marker_id", "2"),
+  ("status", "superseded"),
+  ("side", "at_or_above"),
+  ("is_signed", "true"),
+  ("crosses", "false"),
+  ("report_status", "current"),
+]
+
+fn read_list(practice: Practice, path: Str, query: Str) -> Reply {
+  (if path == "/accounts" { admin() } else { practice.clerk }).get("{path}?{query}")
+}
+
+test "every list obeys or refuses every filter, however it's sent" {
+  (before, after) = each(("", ""), ("limit=200&", "&after="))
+  with_practice(practice => {
+    fill_lists(practice)
+    for (path, filters) in lists {
+      expect read_list(practice, path, "").int_at("items.size") > 0
+      for (name, value) in misses {
+        var refused: List<(Text, Text)> = [(name, ""), (name, "=")]
+        for typo in [name.upper_ascii(), "{name}s", "_{name}", "{name}[]"] {
+          refused.push((typo, "={value}"))
+        }
+
+        if filters.words().has(name) {
+          expect read_list(practice, path, "{before}{name}={value}{after}").json_at("items") == "[]"
+        } else {
+          refused.push((name, "={value}"))
+        }
+
+        for (sent, rest) in refused {
+          expect refused_name(read_list(practice, path, "{before}{sent}{rest}{after}"))
+            == "400 {sent}"
+        }
+      }
+    }
+  })
+}
+
+test "no list takes a name that isn't its own" (name: Text, value: Text) {
+  with_practice(practice => {
+    fill_lists(practice)
+    for (path, filters) in lists {
+      if filters.words().has(name) or name is "after" | "limit" { continue }
+      reply = read_list(practice, path, "{name.percent_encode()}={value.percent_encode()}")
+      expect refused_name(reply) == "400 {name}"
+    }
+  })
+}
