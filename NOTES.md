@@ -30,6 +30,7 @@
     measured again.
 16. A crossing always shows its building's floor and flood level as they are today.
 17. Applying with the stamp that came with a page does just what that page showed, or nothing.
+18. A list never silently drops a filter that was sent.
 
 ## Other rules
 - A height or a reading is within 10 km of zero, and one with a fraction of a millimeter is refused.

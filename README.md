@@ -114,7 +114,9 @@ A *datum* is a zero level, such as NAVD88.
   line of history with a `releveling_id`, which other lines leave out. An applied one can't be
   deleted.
 - A list is `{"items": […], "next": …}`, with up to 200 items. Pass `next` as `?after` for more.
-- A filter that a route doesn't have is ignored.
+- A list refuses a query name that it doesn't have, and a filter with no value, with a 400 that has
+  the name in `field`. Capitals count. An empty `after` gives the first page, and a bare `?` or a
+  stray `&` is harmless. Routes that don't give a list ignore their query.
 - A refusal is `{"error": …}`. One that the register makes also has a `code`, such as a 409 with
   `different_datums` or `draft_changed`.
 - To retry a write safely, send it with an `idempotency-key` header. A token is only sent once, so a
@@ -215,6 +217,8 @@ tables can drop the rules.
   token and the admin's can't tell whether a report has been signed, that no token is stored, and
   that nothing is saved with a token once it has been revoked or replaced.
 - **Input:** a fraction of a millimeter, or a height beyond 10 km, is refused wherever it's sent.
+- **Filters:** every list is sent every list's filters, with and without a value, misspelled ones and
+  generated names, and has to obey each or refuse it (18).
 - **Races,** in a few orders each, and crashes and retries while correcting a marker or an address,
   or applying a re-leveling. test/largest.py runs the built server with 600 signed reports on one
   marker, and then corrects one with 20,000 while crews enter readings. It merges that one, and

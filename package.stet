@@ -9,3 +9,6 @@ limits src/main.stet
   only src/access may use server/tables
   only src/drafts may use src/access.edit_drafts, src/access.reports_to_compare
   nobody may use db.unchecked
+
+  // So every list reads its query through paging.Paging, which refuses a filter that it would drop.
+  only src/paging may use owned.Wanted.page, http.Request.any_sent

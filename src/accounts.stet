@@ -7,7 +7,7 @@ import server/http { Staff }
 import server/row
 import server/verbs { Verbs }
 import ./access { Role, Who }
-import ./paging { Paging }
+import ./paging { NoFilter, Paging }
 import ./words { Name }
 
 pub fn add_routes(edit router: http.Router<Who>) {
@@ -21,7 +21,7 @@ pub fn add_routes(edit router: http.Router<Who>) {
 
 data Account is Json, Row { id: Int, name: Text, role: Role, has_token: Bool }
 
-fn list_accounts(admin: Staff<Who>, paging: Paging) -> Page<Account> {
+fn list_accounts(admin: Staff<Who>, paging: Paging<NoFilter>) -> Page<Account> {
   accounts: sql.Rows<Account> =
     "select id, name, role, token_hash is not null as has_token from {access.edit_accounts(admin)}"
   db.page<Account>(accounts, "id", paging.page())

@@ -11,7 +11,7 @@ import ./access { BuildingKeeper, Buildings, Datums, Who }
 import ./datums
 import ./drafts { Redrafted }
 import ./heights { Millimeters }
-import ./paging { Paging }
+import ./paging { NoFilter, Paging }
 import ./words { Line }
 
 pub fn add_routes(edit router: http.Router<Who>) {
@@ -35,7 +35,7 @@ pub fn find(edit tx: Tx, id: Id<Buildings>) -> Building {
   tx.find<Building>(access.buildings(), id) else fail error.new(404, code: "no_such_building")
 }
 
-fn list_buildings(_: SignedIn<Who>, paging: Paging) -> Page<Building> {
+fn list_buildings(_: SignedIn<Who>, paging: Paging<NoFilter>) -> Page<Building> {
   db.page<Building>(access.buildings(), "id", paging.page())
 }
 

@@ -11,7 +11,7 @@ import ./access { Markers, Surveyor, Who }
 import ./drafts { Redrafted }
 import ./heights { Millimeters }
 import ./markers { Marker }
-import ./paging { Paging }
+import ./paging { NoFilter, Paging }
 import ./words { Line }
 
 pub fn add_routes(edit router: http.Router<Who>) {
@@ -40,7 +40,12 @@ data Entry is Json, Row { id: Int, change: format.Flat<Change>, made_at: Moment 
 
 // Changes take turns, so ids are in the order that they were made. `made_at` is from before the
 // wait.
-fn list_history(_: SignedIn<Who>, edit tx: Tx, id: Id<Markers>, paging: Paging) -> Page<Entry> {
+fn list_history(
+  _: SignedIn<Who>,
+  edit tx: Tx,
+  id: Id<Markers>,
+  paging: Paging<NoFilter>,
+) -> Page<Entry> {
   marker = markers.find(edit tx, id)
   lines = access.history().where("{markers.on_marker(edit tx, marker.id.value)}")
   tx.page<Entry>(lines, "id", paging.page())

@@ -50,7 +50,7 @@ fn latest_crossings(office: Office) -> sql.Rows<Crossing> {
 
 data Filter is http.Query { side: Side? = none, is_signed: Bool? = none }
 
-fn list_crossings(office: Office, filter: Filter, paging: Paging) -> Page<Crossing> {
+fn list_crossings(office: Office, filter: Filter, paging: Paging<Filter>) -> Page<Crossing> {
   var rows = latest_crossings(office)
   if filter.side is some(side) { rows = rows.where("side = {side}") }
   if filter.is_signed is some(is_signed) { rows = rows.where("is_signed = {is_signed}") }

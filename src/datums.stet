@@ -8,7 +8,7 @@ import server/http { Created, SignedIn }
 import server/row_ids { Id }
 import server/verbs { Verbs }
 import ./access { Datums, Surveyor, Who }
-import ./paging { Paging }
+import ./paging { NoFilter, Paging }
 import ./words { Name }
 
 pub fn add_routes(edit router: http.Router<Who>) {
@@ -22,7 +22,7 @@ pub fn find(edit tx: Tx, id: Id<Datums>) -> Datum {
   tx.find<Datum>(access.datums(), id) else fail error.new(404, code: "no_such_datum")
 }
 
-fn list_datums(_: SignedIn<Who>, paging: Paging) -> Page<Datum> {
+fn list_datums(_: SignedIn<Who>, paging: Paging<NoFilter>) -> Page<Datum> {
   db.page<Datum>(access.datums(), "id", paging.page())
 }
 

@@ -69,7 +69,7 @@ pub fn on_marker(edit tx: Tx, id: Int) -> sql.Fragment<OnMarker> {
 
 data Filter is http.Query { datum_id: Int? = none }
 
-fn list_markers(_: SignedIn<Who>, filter: Filter, paging: Paging) -> Page<Marker> {
+fn list_markers(_: SignedIn<Who>, filter: Filter, paging: Paging<Filter>) -> Page<Marker> {
   var rows = access.markers()
   if filter.datum_id is some(id) { rows = rows.where("datum_id = {id}") }
   db.page<Marker>(rows, "id", paging.page())

@@ -35,6 +35,7 @@ test "a list refuses a mistyped filter, and one with no value" {
     }
 
     expect refused_name(admin().get("/accounts?role=crew")) == "400 role"
+    expect practice.clerk.get("/reports?=2").body == `{"error":"this list has no such filter"}`
     expect practice.crew.get("/reports?marker=2").status() == 403
   })
 }
@@ -91,7 +92,8 @@ test "every list obeys or refuses every filter, however it's sent" {
     for (path, filters) in lists {
       expect read_list(practice, path, "").int_at("items.size") > 0
       for (name, value) in misses {
-        var refused: List<(Text, Text)> = [(name, ""), (name, "=")]
+        var refused: List<(Text, Text)> = [(name, ""), (name, "="), (name, "=+"), (name, "=x")]
+        refused.push((name, "={value}&{name}={value}"))
         for typo in [name.upper_ascii(), "{name}s", "_{name}", "{name}[]"] {
           refused.push((typo, "={value}"))
         }
@@ -117,7 +119,8 @@ test "no list takes a name that isn't its own" (name: Text, value: Text) {
     for (path, filters) in lists {
       if filters.words().has(name) or name is "after" | "limit" { continue }
       reply = read_list(practice, path, "{name.percent_encode()}={value.percent_encode()}")
-      expect refused_name(reply) == "400 {name}"
+      expect reply.status() == 400
+      if not name.is_empty() { expect reply.text_at("field") == name }
     }
   })
 }

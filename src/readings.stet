@@ -37,7 +37,12 @@ fn find(edit tx: Tx, id: Id<Readings>) -> Reading {
 
 data Filter is http.Query { building_id: Int? = none, marker_id: Int? = none }
 
-fn list_readings(_: SignedIn<Who>, edit tx: Tx, filter: Filter, paging: Paging) -> Page<Reading> {
+fn list_readings(
+  _: SignedIn<Who>,
+  edit tx: Tx,
+  filter: Filter,
+  paging: Paging<Filter>,
+) -> Page<Reading> {
   var rows = access.readings()
   if filter.building_id is some(id) { rows = rows.where("building_id = {id}") }
   if filter.marker_id is some(id) { rows = rows.where("{markers.on_marker(edit tx, id)}") }

@@ -14,7 +14,7 @@ import ./drafts { Redrafted }
 import ./floors { Floor, Listed }
 import ./heights { Millimeters }
 import ./markers
-import ./paging { Paging }
+import ./paging { NoFilter, Paging }
 import ./reports
 import ./words { Line }
 
@@ -68,7 +68,7 @@ fn find(edit tx: Tx, office: Office, id: Id<Relevelings>) -> Stored {
 
 data Heading is Json, Row { id: Id<Relevelings>, reason: Text, status: Status }
 
-fn list_relevelings(office: Office, paging: Paging) -> Page<Heading> {
+fn list_relevelings(office: Office, paging: Paging<NoFilter>) -> Page<Heading> {
   db.page<Heading>(all_relevelings(office), "id", paging.page())
 }
 
@@ -135,7 +135,7 @@ fn list_buildings(
   edit tx: Tx,
   id: Id<Relevelings>,
   filter: Filter,
-  paging: Paging,
+  paging: Paging<Filter>,
 ) -> StampedPage {
   var rows = floors.with_statuses(office, floors_of(office, find(edit tx, office, id)))
   if filter.crosses is some(crosses) { rows = rows.where("crosses = {crosses}") }

@@ -82,7 +82,12 @@ data Filter is http.Query {
   status: Status? = none,
 }
 
-fn list_reports(office: Office, edit tx: Tx, filter: Filter, paging: Paging) -> Page<Report> {
+fn list_reports(
+  office: Office,
+  edit tx: Tx,
+  filter: Filter,
+  paging: Paging<Filter>,
+) -> Page<Report> {
   var rows = all_reports(office)
   if filter.building_id is some(id) { rows = rows.where("building_id = {id}") }
   if filter.marker_id is some(id) { rows = rows.where("{markers.on_marker(edit tx, id)}") }
