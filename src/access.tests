@@ -150,6 +150,30 @@ test "a request that can't be repeated changes nothing when the wrong role sends
   })
 }
 
+test "a request that's too large is told so, and changes nothing" {
+  with_practice(practice => {
+    building = practice.survey(practice.add_marker(3000), 250)
+    before = register_rows()
+    expect practice.correct_address(building, "x".repeat(66_000)).status() == 413
+    expect practice.correct_address(building, "x".repeat(65_000)).status() == 400
+
+    heights = List.filled_by(2000, i => (i + 1, 2900))
+    for (surveyor, status) in [
+      (practice.surveyor, 413),
+      (practice.surveyor.with_header("idempotency-key", "k"), 413),
+      (practice.crew, 403),
+      (scenes.with_token("eve", "a token that nobody was given"), 401),
+    ] {
+      expect Practice { ..copy practice, surveyor }.propose(heights).status() == status
+    }
+
+    proposal = `{"reason":"x","markers":[{"marker_id":1,"height_mm":2900}]}`
+    expect practice.surveyor.post("/relevelings", proposal.pad_end(65_537)).status() == 413
+    expect register_rows() == before
+    expect practice.surveyor.post("/relevelings", proposal.pad_end(65_536)).status() == 201
+  })
+}
+
 fn register_rows() -> List<List<Text?>> {
   test_db.rows("""
     select report::text from report union all select marker::text from marker
