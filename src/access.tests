@@ -174,6 +174,28 @@ test "a request that's too large is told so, and changes nothing" {
   })
 }
 
+// Each path names a row that's there, and a DELETE would otherwise work whatever its body.
+test "on every route, a body that's too large is refused once the caller is known and allowed" {
+  (size, has_key) = (each(65_537, 300_000), each(false, true))
+  with_practice(practice => {
+    _ = practice.survey(practice.add_marker(3000), 250)
+    _ = practice.propose([(1, 2900)])
+    clients = [admin(), practice.surveyor, practice.crew, practice.clerk]
+    (body, before) = ("\{}".pad_end(size), register_rows())
+    for (route, allowed) in routes {
+      [method, path] = route.replace("9", "1").words().list() else panic("a method and a path")
+      expect anonymous().call(method, path, body).status() == 401
+      for i, role in everyone.words().list() {
+        client = if has_key { clients[i].with_header("idempotency-key", "k") } else { clients[i] }
+        status = client.call(method, path, body).status()
+        expect status == if allowed.contains(role) { 413 } else { 403 }
+      }
+    }
+
+    expect register_rows() == before
+  })
+}
+
 fn register_rows() -> List<List<Text?>> {
   test_db.rows("""
     select report::text from report union all select marker::text from marker
