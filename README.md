@@ -117,6 +117,8 @@ A *datum* is a zero level, such as NAVD88.
 - A list refuses a query name that it doesn't have, and a filter with no value, with a 400 that has
   the name in `field`. Capitals count. An empty `after` gives the first page, and a bare `?` or a
   stray `&` is harmless. Routes that don't give a list ignore their query.
+- A request's body can have up to 65,536 bytes. A larger one gets 413 and changes nothing, though a
+  stranger still gets 401, and a wrong role 403.
 - A refusal is `{"error": …}`. One that the register makes also has a `code`, such as a 409 with
   `different_datums` or `draft_changed`.
 - To retry a write safely, send it with an `idempotency-key` header. A token is only sent once, so a
@@ -217,6 +219,7 @@ tables can drop the rules.
   token and the admin's can't tell whether a report has been signed, that no token is stored, and
   that nothing is saved with a token once it has been revoked or replaced.
 - **Input:** a fraction of a millimeter, or a height beyond 10 km, is refused wherever it's sent.
+  So is a body that's too large, on each route and from each kind of caller.
 - **Filters:** every list is sent every list's filters, with and without a value, misspelled ones and
   generated names, and has to obey each or refuse it (18).
 - **Races,** in a few orders each, and crashes and retries while correcting a marker or an address,

@@ -81,7 +81,13 @@ fn holder_of(caller: SignedIn<Who>) -> Holder {
 // checked is still true when it commits, and a long correction can't lose to a stream of readings.
 // Each kind of caller that can change the register waits here as it's admitted.
 fn wait_for_turn(edit tx: Tx, holder: Holder) {
-  _ = tx.one<Int>("select 1 from pg_advisory_xact_lock(hashtext(current_schema() || '.register'))")
+  // The library also admits the sender of a body that's too large, to choose between 403 and 413.
+  // It does that in a read-only transaction, which needs no turn and can't lock a row.
+  turn = tx.one<Int>("""
+    select 1 from pg_advisory_xact_lock(hashtext(current_schema() || '.register'))
+    where current_setting('transaction_read_only') = 'off'
+    """)
+  if turn is none { return }
 
   // The token may have ended during the wait. If it hasn't, this lock keeps it until the commit.
   account = tx.one<Int>("""

@@ -196,6 +196,26 @@ test "on every route, a body that's too large is refused once the caller is know
   })
 }
 
+test "a request that's too large doesn't wait for a turn" {
+  with_practice(practice => {
+    marker = practice.add_marker(3000)
+    building = practice.survey(marker, 250)
+    scenarios.set_peer("sql", :slow(100ms))
+    ends = tasks.map_index(2, i => {
+      if i == 0 {
+        expect practice.correct(marker, 2900).status() == 200
+      } else {
+        scenarios.wait(800ms)
+        expect practice.correct_address(building, "x".repeat(66_000)).status() == 413
+      }
+
+      Clock.now()
+    })
+
+    expect ends[1] < ends[0]
+  })
+}
+
 fn register_rows() -> List<List<Text?>> {
   test_db.rows("""
     select report::text from report union all select marker::text from marker
