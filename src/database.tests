@@ -503,6 +503,33 @@ test "the database takes a re-leveling whole, and only once" {
   })
 }
 
+test "the database refuses an imported re-leveling that corrected nothing" {
+  with_practice(practice => {
+    _ = practice.correct(practice.add_marker(3000), 2400)
+    expect attempt("""
+      insert into releveling (reason, marker_ids, to_mm, from_mm, building_count, applied_by, applied_at)
+      values ('x', '\{1}', '\{2900}', '\{2400}', 0, 1, now())
+      """)
+      .contains("corrects_every_marker")
+  })
+}
+
+test "the database won't retire or reinstate a merged entry by itself" {
+  with_practice(practice => {
+    (survivor, entry) = (practice.add_marker(3000), practice.add_marker(3000))
+    _ = practice.merge(entry, into: survivor)
+    rule = "merged_entry_retires_with_survivor"
+    expect attempt("update marker set is_retired = true where id = {entry}").contains(rule)
+
+    expect practice.retire(survivor).status() == 200
+    for id in [survivor, entry] {
+      expect practice.crew.get("/markers/{id}").json_at("is_retired") == "true"
+    }
+
+    expect attempt("update marker set is_retired = false where id = {entry}").contains(rule)
+  })
+}
+
 // Building 1 has a signed report that names a merged entry, and a draft that names its survivor.
 const rows_of_first_release: Sql = """
   insert into account (name, role) values ('ann', 'surveyor');
