@@ -514,6 +514,91 @@ test "the database refuses an imported re-leveling that corrected nothing" {
   })
 }
 
+type Way = insert | update | upsert
+
+// Writes re-leveling `id` as taking markers 1 and 2 from 3000 to 2900, but corrects only `lined`.
+fn write_as_applied(way: Way, id: Int, lined: [Int]) -> Text {
+  attempt("""
+    with corrected as (update marker set height_mm = 2900 where id = any({lined}) returning id),
+    recorded as (
+      insert into marker_change (marker_id, kind, from_mm, to_mm, reason, made_by, releveling_id)
+      select id, 'corrected', 3000, 2900, 'x', {surveyor_id}, {id} from corrected),
+    updated as (
+      update releveling set from_mm = array[3000, 3000], building_count = 0,
+        applied_by = {surveyor_id}, applied_at = now()
+      where id = {id} and {way is :update})
+    insert into releveling (id, reason, marker_ids, from_mm, to_mm, building_count, applied_by, applied_at)
+    select {id}, 'x', array[1, 2], array[3000, 3000], array[2900, 2900], 0, {surveyor_id}, now()
+    where {way is not :update}
+    on conflict (id) do update set from_mm = excluded.from_mm, building_count = 0,
+      applied_by = excluded.applied_by, applied_at = excluded.applied_at
+    """)
+}
+
+test "however it's written, a re-leveling becomes applied just when each marker has its line" {
+  way = each(Way.all)
+  lined = [1, 2, 3].filter(_ => each(false, true))
+  with_practice(practice => {
+    for _ in 0..3 { _ = practice.add_marker(3000) }
+    _ = practice.propose([(1, 2900), (2, 2900)])
+    id = if way is :insert { 2 } else { 1 }
+    expect (write_as_applied(way, id, lined) == "saved") == (lined == [1, 2])
+
+    // The lines go with their markers, and the record stays.
+    for marker in 1..=3 {
+      expect practice.surveyor.delete("/markers/{marker}").status() == 204
+    }
+
+    expect practice.clerk.get("/relevelings").contains("applied") == (lined == [1, 2])
+  })
+}
+
+// Returns the merged entries that are retired when their survivor isn't, or the other way round.
+fn strays() -> List<List<Text?>> {
+  test_db.rows("""
+    select entry.id from marker entry join marker survivor on survivor.id = entry.merged_into
+    where entry.is_retired <> survivor.is_retired
+    """)
+}
+
+test "the database retires all of a marker's entries, or none" {
+  retired = [1, 2, 3].filter(_ => each(false, true))
+  with_practice(practice => {
+    survivor = practice.add_marker(3000)
+    for _ in 0..2 {
+      _ = practice.merge(practice.add_marker(3000), into: survivor)
+    }
+
+    outcome = attempt("""
+      with changed as (update marker set is_retired = true where id = any({retired}) returning id)
+      insert into marker_change (marker_id, kind, from_mm, to_mm, reason, made_by)
+      select id, 'retired', 3000, 3000, 'x', {surveyor_id} from changed where id = {survivor}
+      """)
+    expect strays().is_empty()
+    expect (outcome == "saved") == (retired.size is 0 | 3)
+  })
+}
+
+test "the database takes a new or a merging entry just when it's as retired as its survivor" {
+  (is_new, is_retired, is_survivor_retired) =
+    (each(false, true), each(false, true), each(false, true))
+  with_practice(practice => {
+    (survivor, other) = (practice.add_marker(3000), practice.add_marker(3000))
+    if is_survivor_retired { _ = practice.retire(survivor) }
+    outcome = attempt("""
+      with merged as (
+        insert into marker (id, name, datum_id, height_mm, merged_into, is_retired)
+        values ({if is_new { 3 } else { other }}, 'x', 1, 3000, {survivor}, {is_retired})
+        on conflict (id) do update set merged_into = excluded.merged_into, is_retired = excluded.is_retired
+        returning id)
+      insert into marker_change (marker_id, kind, from_mm, to_mm, merged_into, reason, made_by)
+      select id, 'merged', 3000, 3000, {survivor}, 'x', {surveyor_id} from merged
+      """)
+    expect strays().is_empty()
+    expect (outcome == "saved") == (is_retired == is_survivor_retired)
+  })
+}
+
 test "the database won't retire or reinstate a merged entry by itself" {
   with_practice(practice => {
     (survivor, entry) = (practice.add_marker(3000), practice.add_marker(3000))
