@@ -31,6 +31,8 @@
 16. A crossing always shows its building's floor and flood level as they are today.
 17. Applying with the stamp that came with a page does just what that page showed, or nothing.
 18. A list never silently drops a filter that was sent.
+19. A merged entry is retired exactly when its survivor is.
+20. However it's written, a re-leveling only becomes applied with a line of history for each marker.
 
 ## Other rules
 - A height or a reading is within 10 km of zero, and one with a fraction of a millimeter is refused.

@@ -20,6 +20,10 @@ To upgrade from a build that couldn't correct addresses, stop all of its copies 
 with reports that have their own address, and won't start again once they do. Copying the addresses
 to 40,000 reports took 2 to 4 seconds.
 
+In a register that an older build let SQL write to, a merged entry may be retired when its survivor
+isn't, or the other way round. Upgrading gives it its survivor's state. A re-leveling that was stored
+as applied with no history stays, since a record never changes.
+
 This signs a report on a floor that's 50 mm above the flood level, and then finds that its marker
 is 80 mm lower than was thought:
 
@@ -186,16 +190,17 @@ to break them by plain SQL.
 - A marker isn't corrected, merged or retired without a line of history, and a new line has to fit
   the marker and the line before it. A line is never changed, and is deleted only with the marker.
   A merge isn't undone (8).
-- A re-leveling isn't marked as applied without one line of history for each of its markers, with
-  its heights, and no line names a proposal (11, 12).
+- A merged entry has its survivor's height, and is retired exactly when its survivor is (19).
+- A re-leveling isn't marked as applied, or added as applied, without one line of history for each of
+  its markers, with its heights, and no line names a proposal (11, 12, 20).
 - A building's first address, which stamps go by, isn't lost or changed (11).
 - An applied re-leveling and its rows aren't changed, added to or deleted (13).
 
 The database can't tell who is at the keyboard, or what they saw. Someone who can write to it
 directly can still sign in a surveyor's name, delete a draft and reuse its id, or add a line of
 history with a made-up reason, author or first height. They can also merge a retired entry into a
-live one, since `reinstate` isn't stored, or apply a re-leveling with made-up rows. Whoever owns the
-tables can drop the rules.
+live one, since `reinstate` isn't stored, add a marker that's retired or merged from the start, with
+no line for that, or apply a re-leveling with made-up rows. Whoever owns the tables can drop the rules.
 
 ### Only tested
 - **Against a plain model** (src/model.tests), on generated and hand-written runs of readings,
@@ -227,4 +232,5 @@ tables can drop the rules.
   marker, and then corrects one with 20,000 while crews enter readings. It merges that one, and
   checks that searching it is about as quick as listing every row. test/releveling.py times the
   reads and the applying of a re-leveling with 500 markers and 20,000 signed reports.
-  test/addresses.py gives 100 buildings with signed reports the longest address. All need psql.
+  test/addresses.py gives 100 buildings with signed reports the longest address. test/backup.py
+  restores a backup from pg_dump. All need psql.

@@ -486,5 +486,33 @@ pub Migrations is db.Schema {
       "mark_corrected_addresses",
       "alter table moved_floor add is_readdressed boolean not null default false",
     ),
+    // This is releveling_corrects_every_marker, for one that's applied from the start. It can't be
+    // an `always`, since a marker's lines are deleted with it.
+    db_rules.on_insert(
+      "new_releveling_corrects_every_marker",
+      "releveling",
+      """
+        new.applied_at is null
+        or cardinality(new.marker_ids) = (select count(*) from marker_change line where line.releveling_id = new.id)
+        """,
+    ),
+    // A stored entry that broke the next rule would stop the server from starting. The survivor is
+    // the one that's right, since it can't change without a line of history.
+    db.step(
+      "align_merged_entries",
+      """
+        update marker set is_retired = survivor.is_retired from marker survivor
+        where survivor.id = marker.merged_into and survivor.is_retired <> marker.is_retired
+        """,
+    ),
+    db_rules.always(
+      "merged_entry_retires_with_survivor",
+      "marker",
+      """
+        merged_into is null or exists (
+          select 1 from marker survivor
+          where survivor.id = marker.merged_into and survivor.is_retired = marker.is_retired)
+        """,
+    ),
   ]
 }

@@ -706,3 +706,24 @@ test "a register from before addresses could be corrected keeps its reports and 
     expect redrafted(practice.apply(practice.reread(proposal))) == [0, 1, 0]
   })
 }
+
+// Entries 2 and 4 differ from their survivors, and the re-leveling has no line of history.
+const rows_that_were_let_in: Sql = """
+  insert into account (name, role) values ('ann', 'surveyor');
+  insert into datum (name, name_key) values ('NGVD29', 'ngvd29');
+  insert into marker (name, datum_id, height_mm, merged_into, is_retired)
+    values ('a', 1, 3000, null, false), ('b', 1, 3000, 1, true),
+      ('c', 1, 3000, null, true), ('d', 1, 3000, 3, false);
+  insert into releveling (reason, marker_ids, to_mm, from_mm, building_count, applied_by, applied_at)
+    values ('x', array[1], array[2900], array[3000], 0, 1, now())
+  """
+
+test "a register with rows that are now refused still opens, and its entries follow their survivors" {
+  test_db.run(main.main, Migrations.steps[..64], inserts: [rows_that_were_let_in], () => {
+    practice = open_practice()
+    expect [1, 2, 3, 4].map(id => practice.clerk.get("/markers/{id}").json_at("is_retired"))
+      == ["false", "false", "true", "true"]
+    expect practice.clerk.get("/relevelings/1").text_at("status") == "applied"
+    expect practice.retire(1).status() == 200
+  })
+}
