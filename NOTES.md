@@ -1,9 +1,8 @@
 # Notes
 
 ## Open questions about the spec
-- The ticket on addresses has the register show a corrected address "wherever it shows that
-  building's address". That clashes with rules 1 and 13, which were kept: a signed report and the
-  record of an applied re-leveling go on showing the address that they had. Is that what was meant?
+- Should the database refuse a marker that an import adds as already retired or merged, with no line
+  of history for that? It takes one today, as it takes a first height, so long as rule 19 holds.
 
 ## Rules that must always hold
 1. A signed report never changes, and is never deleted.

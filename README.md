@@ -134,6 +134,7 @@ waiting changes have used up the server's connections (SQL_POOL). A change has t
 a request's 30 seconds, or it's rolled back. A correction that replaced 20,000 signed reports took
 6 seconds on four cores, with crews at work. Applying a re-leveling of that size, on 500 markers,
 took about a third longer. Proposing it, which also takes a turn, and each read took under a second.
+A page of its buildings works out the whole stamp, which added up to 0.4 seconds at that size.
 Each report has a copy of its address, so with 500 four-byte characters in every address, a
 correction of that size took 9 to 13 seconds. Correcting one address took about 20 ms.
 
@@ -157,8 +158,9 @@ tested, and so is that a valid signature, reading, merge or stamp is accepted.
   draft with the request's revision (4, src/reports.stet). It's the database that checks that a
   draft can't change without a new revision.
 - **Roles.** A route that asks for certain roles admits no others, and never the admin. Whoever
-  changes the register first waits for a turn (4, src/access.stet). That each route asks for the
-  right roles, and that only the admin manages accounts, are only tested.
+  changes the register first waits for a turn (4, src/access.stet). That the wait keeps other
+  changes out, that each route asks for the right roles, and that only the admin manages accounts,
+  are only tested.
 - **Readings.** `POST /readings` takes no reading from a retired marker or a merged entry (10,
   src/readings.stet).
 - **Merges.** A retired entry isn't merged into a live one unless the request has
