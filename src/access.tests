@@ -67,7 +67,7 @@ test "each route admits just its roles" {
 
 // Sends one request that works to each route that writes, so that the search needn't look for one.
 // It leaves a signed report, its replacement, a merged entry, an applied re-leveling, a proposal,
-// and spare rows that can be deleted.
+// drafts that can be signed, and spare rows that can be deleted.
 fn set_up(name: Str) -> Customer {
   surveyor = hire(name, "surveyor")
   datum = surveyor.post("/datums", "\{\"name\":\"{name}\"}").int_at("id")
@@ -82,6 +82,7 @@ fn set_up(name: Str) -> Customer {
   _ = practice.apply(practice.propose([(markers[1], 2750)]))
   _ = practice.set_flood_level(building, 3100)
   _ = practice.retire(markers[2])
+  for _ in 0..3 { _ = practice.newest_report(practice.survey(markers[4], 0)) }
   _ = practice.survey(markers[1], 0)
   _ = practice.add_building(0)
   _ = surveyor.delete("/markers/{markers[3]}")
