@@ -149,7 +149,7 @@ tested, and so is that a valid signature, reading, merge or stamp is accepted.
   `below` exactly when it's lower than the flood level (5, src/heights.stet).
 - **Drafts.** Refreshing a building leaves a draft with today's address, reading, marker height and
   flood level. It leaves none if the newest signed report already has those, or there's no reading
-  (3 and 15, src/reissue.stet). That each change refreshes every building that it affects isn't
+  (3 and 14, src/reissue.stet). That each change refreshes every building that it affects isn't
   proved, but the database refuses a change that leaves a report out of date.
 - **Addresses.** Correcting an address refreshes that building, and no other (3 and 14,
   src/buildings.stet). That the draft gets the new address, and that nothing else changes, aren't
@@ -192,9 +192,9 @@ to break them by plain SQL.
 - A marker isn't corrected, merged or retired without a line of history, and a new line has to fit
   the marker and the line before it. A line is never changed, and is deleted only with the marker.
   A merge isn't undone (8).
-- A merged entry has its survivor's height, and is retired exactly when its survivor is (19).
+- A merged entry has its survivor's height, and is retired exactly when its survivor is (10).
 - A re-leveling isn't marked as applied, or added as applied, without one line of history for each of
-  its markers, with its heights, and no line names a proposal (11, 12, 20).
+  its markers, with its heights, and no line names a proposal (8, 11, 12).
 - A building's first address, which stamps go by, isn't lost or changed (11).
 - An applied re-leveling and its rows aren't changed, added to or deleted (13).
 
@@ -212,12 +212,12 @@ no line for that, or apply a re-leveling with made-up rows. Whoever owns the tab
   are accepted, that a draft names the surviving entry, and that a search or a history has the rows
   of all of a marker's entries and no others (8, 9). Apart from the model, each run checks that a
   search finds every report that a correction made untrue (9), that an entry stays retired
-  until it's reinstated (10), and that each crossing has today's floor and flood level (16).
+  until it's reinstated (10), and that each crossing has today's floor and flood level (15).
 - **Re-levelings,** in the same runs, with fresh and stale stamps. The model works out a preview by
   making separate corrections in a copy of the register, and refuses a stamp exactly when the preview
   differs. Apart from the model, each run checks that applying moves just the floors that were
   listed, to where they were listed, or else moves none (11). A page that races a change has the
-  stamp of the rows that it shows (17).
+  stamp of the rows that it shows (11).
 - **Corrected addresses,** in the same runs. Apart from the model, each run checks that correcting
   one changes no marker, reading, floor, flood level, signed report, other building or its reports,
   and nothing in a crossing but its address (14). A register from before addresses could be
@@ -228,7 +228,7 @@ no line for that, or apply a re-leveling with made-up rows. Whoever owns the tab
 - **Input:** a fraction of a millimeter, or a height beyond 10 km, is refused wherever it's sent.
   So is a body that's too large, on each route and from each kind of caller.
 - **Filters:** every list is sent every list's filters, with and without a value, misspelled ones and
-  generated names, and has to obey each or refuse it (18).
+  generated names, and has to obey each or refuse it (16).
 - **Races,** in a few orders each, and crashes and retries while correcting a marker or an address,
   or applying a re-leveling. test/largest.py runs the built server with 600 signed reports on one
   marker, and then corrects one with 20,000 while crews enter readings. It merges that one, and
