@@ -2,7 +2,7 @@ import codec
 import keys
 import server/scenarios { anonymous }
 import server/test_db
-import ./scenes { admin, hire, test_keys, with_server }
+import ./scenes { admin, hire, refusal, test_keys, with_server }
 
 with scenarios
 with Keys, keys.KeyChecks = test_keys()
@@ -52,5 +52,21 @@ test "a token isn't stored, even in a reply that's kept for a retry" {
     for token in [first, second] {
       expect not stored.contains(token) and not stored.contains(codec.hex(token))
     }
+  })
+}
+
+test "a repeat doesn't add an account twice, but it does replace a token again" {
+  with_server(() => {
+    adding = admin().with_header("idempotency-key", "a")
+    new = `{"name":"bo","role":"crew"}`
+    expect adding.post("/accounts", new).status() == 201
+    expect refusal(adding.post("/accounts", new)) == "409 already_done"
+    expect admin().get("/accounts").int_at("items.size") == 1
+
+    replacing = admin().with_header("idempotency-key", "b")
+    replies = List.filled_by(2, _ => replacing.post("/accounts/1/token", ""))
+    expect replies.map(reply => reply.status()) == [201, 201]
+    holders = replies.map(reply => scenes.with_token("bo", reply.text_at("token")))
+    expect holders.map(holder => holder.get("/markers").status()) == [401, 200]
   })
 }

@@ -11,3 +11,9 @@ test "a datum can't be entered twice" {
     expect practice.crew.get("/datums").json_at("items") == `[{"id":1,"name":"NAVD88"}]`
   })
 }
+
+test "a space inside a name makes it another datum's" {
+  with_practice(practice => {
+    expect practice.surveyor.post("/datums", `{"name":"NAVD 88"}`).status() == 201
+  })
+}

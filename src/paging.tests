@@ -124,3 +124,16 @@ test "no list takes a name that isn't its own" (name: Text, value: Text) {
     }
   })
 }
+
+test "a page's limit is a whole number from 1 to 200, and its `after` has to be a page's `next`" {
+  with_practice(practice => {
+    for height in [3000, 2000] { _ = practice.add_marker(height) }
+    whole = practice.clerk.get("/markers?limit=200")
+    expect whole.int_at("items.size") == 2 and not whole.body.contains(`"next"`)
+    for limit in ["0", "201", "1.5", "1&limit=1"] {
+      expect refused_name(practice.clerk.get("/markers?limit={limit}")) == "400 limit"
+    }
+
+    expect practice.clerk.get("/markers?after=x").status() == 400
+  })
+}

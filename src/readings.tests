@@ -1,7 +1,7 @@
 import keys
 import tasks
 import server/scenarios
-import ./scenes { refusal, test_keys, with_practice }
+import ./scenes { Practice, refusal, test_keys, with_practice }
 
 with scenarios
 with Keys, keys.KeyChecks = test_keys()
@@ -66,5 +66,25 @@ test "when a reading is deleted as its draft is signed, only one of those happen
       path => practice.clerk.get(path).int_at("items.size")
     )
     expect (statuses, left) is ([204, 404], [0, 0]) | ([409, 200], [1, 1])
+  })
+}
+
+test "an idempotency key stands for one reading, from one account" {
+  with_practice(practice => {
+    marker = practice.add_marker(3000)
+    building = practice.survey(marker, 250)
+    _ = practice.issue(building)
+    [crew, surveyor] = [practice.crew, practice.surveyor].map(client => Practice {
+      ..copy practice,
+      crew: client.with_header("idempotency-key", "k"),
+    }) else panic("there are two")
+
+    (first, repeat) = (crew.measure(building, marker, 260), crew.measure(building, marker, 260))
+    expect (first.status(), repeat.status()) == (201, 201) and repeat.body == first.body
+    expect refusal(crew.measure(building, marker, 270)) == "409 key_reused"
+
+    another = surveyor.measure(building, marker, 260)
+    expect another.status() == 201 and another.int_at("id") != first.int_at("id")
+    expect practice.clerk.get("/readings?building_id={building}").int_at("items.size") == 3
   })
 }

@@ -99,3 +99,15 @@ test "of two signatures at once, one is taken" {
     expect statuses.sorted() == [200, 409]
   })
 }
+
+test "no route deletes a report, or changes the reading or the datum under it" {
+  with_practice(practice => {
+    _ = practice.issue(practice.survey(practice.add_marker(3000), 250))
+    (surveyor, paths) = (practice.surveyor, ["/reports/1", "/readings/1", "/datums"])
+    before = paths.map(path => surveyor.get(path).body)
+    expect surveyor.delete("/reports/1").status() == 405
+    expect surveyor.put("/readings/1", `{"rise_mm":260}`).status() == 405
+    expect surveyor.delete("/datums/1").status() == 404
+    expect paths.map(path => surveyor.get(path).body) == before
+  })
+}
