@@ -633,8 +633,7 @@ const rows_of_first_release: Sql = """
   """
 
 test "a register from before the rules on signatures and history goes on working" {
-  steps_of_first_release = Migrations.steps[..21]
-  test_db.run(main.main, steps_of_first_release, inserts: [rows_of_first_release], () => {
+  test_db.run(main.main, first_release, inserts: [rows_of_first_release], () => {
     practice = open_practice()
     expect attempt("delete from marker_change").contains("history_is_kept")
     expect [1, 2].map(id => practice.clerk.get("/reports/{id}").text_at("address")) == ["x", "x"]
@@ -685,7 +684,7 @@ const rows_before_addresses: Sql = """
   """
 
 test "a register from before addresses could be corrected keeps its reports and its stamps" {
-  test_db.run(main.main, Migrations.steps[..56], inserts: [rows_before_addresses], () => {
+  test_db.run(main.main, up_to_relevelings, inserts: [rows_before_addresses], () => {
     practice = open_practice()
     expect attempt("update report set address = 'x' where id = 1")
       .contains("signed_report_is_final")
@@ -719,7 +718,7 @@ const rows_that_were_let_in: Sql = """
   """
 
 test "a register with rows that are now refused still opens, and its entries follow their survivors" {
-  test_db.run(main.main, Migrations.steps[..64], inserts: [rows_that_were_let_in], () => {
+  test_db.run(main.main, up_to_corrected_addresses, inserts: [rows_that_were_let_in], () => {
     practice = open_practice()
     expect [1, 2, 3, 4].map(id => practice.clerk.get("/markers/{id}").json_at("is_retired"))
       == ["false", "false", "true", "true"]
