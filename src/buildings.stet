@@ -12,6 +12,7 @@ import ./datums
 import ./drafts { Redrafted }
 import ./heights { Millimeters }
 import ./paging { NoFilter, Paging }
+import ./stamps
 import ./words { Line }
 
 pub fn add_routes(edit router: http.Router<Who>) {
@@ -81,9 +82,10 @@ fn correct_address(
     building_ids.size == 1 and building_ids[0] == id.value
   }
 
+  // Stamps leave out a building's first address, so that has to be remembered.
   tx.execute("""
     update {access.edit_buildings(keeper)}
-    set address = {new.address}, first_address = coalesce(first_address, address)
+    set address = {new.address}, {stamps.keep_first_address_sql}
     where id = {id} and address <> {new.address}
     """)
   Outcome { building: find(edit tx, id), drafts: drafts.refresh(edit tx, [id.value]) }

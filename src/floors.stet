@@ -3,11 +3,14 @@ import format
 import json { Json }
 import sql { Row }
 import server/db { Tx }
-import server/row
 import ./access { Office, Surveyor }
-import ./drafts { Redrafted }
 import ./heights { Millimeters, Side }
 import ./reports
+import ./stamps
+
+// How a re-leveling moves one of its markers. A void proposal has no `from_mm`.
+pub data Shift is Row { marker_id: Int, from_mm: Millimeters?, to_mm: Millimeters }
+pub Shift is Json { writes_null = true }
 
 type DraftStep = prepared | recomputed | withdrawn
 DraftStep is Json
@@ -24,7 +27,7 @@ pub data Floor is Row {
   draft: DraftStep,
   signed_report_id: Int?,
   crosses: Bool,
-  is_readdressed: Bool = false,  // Its address isn't the building's first. This is for the stamp.
+  is_readdressed: Bool = false,  // This is only for the stamp (stamps.stet).
 }
 
 pub Floor is Json {
@@ -43,8 +46,7 @@ pub fn preview(office: Office, marker_ids: [Int], to_mm: [Millimeters]) -> sql.R
   // page early compares every reading in the register with every marker in the list.
   """
     select moved.building_id, building.address, moved.marker_id, moved.old_floor_mm, moved.floor_mm,
-      building.flood_mm, finding.side,
-      coalesce(building.address <> building.first_address, false) as is_readdressed,
+      building.flood_mm, finding.side, {stamps.is_readdressed_sql} as is_readdressed,
       case
         when not exists (
           select 1 from {all_reports}
@@ -110,23 +112,4 @@ pub fn with_statuses(office: Office, floors: sql.Rows<Floor>) -> sql.Rows<Listed
     left join {all_reports} on report.id = moved.signed_report_id
     left join {all_reports} replacement on replacement.replaces = report.id
     """
-}
-
-pub data Summary is Row { drafts: Redrafted, crossed: Int, stamp: Text }
-
-// The stamp is a hash of `heading` and the floors. It needs no report's status, which follows from
-// `draft` until the floors are moved. It leaves out an address that's still its building's first,
-// so stamps from before addresses could be corrected stay as they were, as a record's has to.
-pub fn summarize(edit tx: Tx, heading: Str, floors: sql.Rows<Floor>) -> Summary {
-  row.required(tx.one<Summary>("""
-    select count(*) filter (where draft = 'prepared') as prepared,
-      count(*) filter (where draft = 'recomputed') as recomputed,
-      count(*) filter (where draft = 'withdrawn') as withdrawn,
-      count(*) filter (where crosses) as crossed,
-      encode(sha256(convert_to(concat({heading}::text, string_agg(
-        (building_id, marker_id, old_floor_mm, floor_mm, flood_mm, side, draft, signed_report_id,
-          crosses)::text || case when is_readdressed then quote_literal(address) else '' end,
-        '' order by building_id)), 'UTF8')), 'hex') as stamp
-    from {floors} moved
-    """))
 }

@@ -11,11 +11,12 @@ import server/verbs { Verbs }
 import ./access { Markers, Office, Relevelings, Surveyor, Who }
 import ./corrections
 import ./drafts { Redrafted }
-import ./floors { Floor, Listed }
+import ./floors { Floor, Listed, Shift }
 import ./heights { Millimeters }
 import ./markers
 import ./paging { NoFilter, Paging }
 import ./reports
+import ./stamps
 import ./words { Line }
 
 pub fn add_routes(edit router: http.Router<Who>) {
@@ -72,10 +73,6 @@ fn list_relevelings(office: Office, paging: Paging<NoFilter>) -> Page<Heading> {
   db.page<Heading>(all_relevelings(office), "id", paging.page())
 }
 
-// A void proposal has no `from_mm`.
-data Shift is Row { marker_id: Int, from_mm: Millimeters?, to_mm: Millimeters }
-Shift is Json { writes_null = true }
-
 fn shifts_of(edit tx: Tx, stored: Stored) -> List<Shift> {
   tx.all<Shift>("""
     select item.marker_id, coalesce(item.from_mm, marker.height_mm) as from_mm, item.to_mm
@@ -111,7 +108,7 @@ Releveling is Json { writes_null = true }
 fn show_releveling(office: Office, edit tx: Tx, id: Id<Relevelings>) -> Releveling {
   stored = find(edit tx, office, id)
   shifts = shifts_of(edit tx, stored)
-  summary = floors.summarize(edit tx, "{id.value} {json.encode(shifts)}", floors_of(office, stored))
+  summary = stamps.summarize(edit tx, id.value, shifts, floors_of(office, stored))
   Releveling {
     id,
     reason: stored.reason,

@@ -282,7 +282,7 @@ const line_matches_its_releveling = db_rules.on_insert(
     """,
 )
 
-// A stamp goes by whether a building still has its first address (floors.stet).
+// A stamp goes by whether a building still has its first address (stamps.stet).
 const first_address_is_final = db_rules.on_update(
   "first_address_is_final",
   "building",

@@ -110,7 +110,7 @@ const create_building = db.step(
     """,
 )
 
-// This column is only for stamps (floors.stet). It's null until the building's first correction.
+// This column is only for stamps (stamps.stet). It's null until the building's first correction.
 const keep_first_address =
   db.step("keep_first_address", "alter table building add first_address text")
 
@@ -240,7 +240,7 @@ const record_relevelings = db.step(
     """,
 )
 
-// This column is only for stamps (floors.stet).
+// This column is only for stamps (stamps.stet).
 const mark_corrected_addresses = db.step(
   "mark_corrected_addresses",
   "alter table moved_floor add is_readdressed boolean not null default false",
