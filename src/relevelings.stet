@@ -87,6 +87,7 @@ fn floors_of(office: Office, stored: Stored) -> sql.Rows<Floor> {
   match stored.status {
     :proposed => floors.preview(office, stored.marker_ids, stored.to_mm)
     :applied => floors.recorded(office, stored.id.value)
+    // A void proposal can't be applied, so it moves no floor, even on the markers that are left.
     :void => floors.preview(office, [], [])
   }
 }
@@ -105,12 +106,12 @@ data Releveling {
 
 Releveling is Json { writes_null = true }
 
-fn show_releveling(office: Office, edit tx: Tx, id: Id<Relevelings>) -> Releveling {
-  stored = find(edit tx, office, id)
+// Works out what a proposal would do now, or what an applied re-leveling did.
+fn describe(edit tx: Tx, office: Office, stored: Stored) -> Releveling {
   shifts = shifts_of(edit tx, stored)
-  summary = stamps.summarize(edit tx, id.value, shifts, floors_of(office, stored))
+  summary = stamps.summarize(edit tx, stored.id.value, shifts, floors_of(office, stored))
   Releveling {
-    id,
+    id: stored.id,
     reason: stored.reason,
     status: stored.status,
     markers: shifts,
@@ -120,6 +121,11 @@ fn show_releveling(office: Office, edit tx: Tx, id: Id<Relevelings>) -> Releveli
     applied_by: stored.applied_by,
     applied_at: stored.applied_at,
   }
+}
+
+fn show_releveling(office: Office, edit tx: Tx, id: Id<Relevelings>) -> Releveling {
+  stored = find(edit tx, office, id)
+  describe(edit tx, office, stored)
 }
 
 data Filter is http.Query { crosses: Bool? = none, report_status: reports.Status? = none }
@@ -134,11 +140,12 @@ fn list_buildings(
   filter: Filter,
   paging: Paging<Filter>,
 ) -> StampedPage {
-  var rows = floors.with_statuses(office, floors_of(office, find(edit tx, office, id)))
+  stored = find(edit tx, office, id)
+  var rows = floors.with_statuses(office, floors_of(office, stored))
   if filter.crosses is some(crosses) { rows = rows.where("crosses = {crosses}") }
   if filter.report_status is some(status) { rows = rows.where("report_status = {status}") }
   page = tx.page<Listed>(rows, "building_id", paging.page())
-  StampedPage { page: format.Flat(page), stamp: show_releveling(office, edit tx, id).stamp }
+  StampedPage { page: format.Flat(page), stamp: describe(edit tx, office, stored).stamp }
 }
 
 // ## Proposing
@@ -173,7 +180,9 @@ fn propose(surveyor: Surveyor, edit tx: Tx, proposal: Proposal) -> Created<Relev
     insert into {access.edit_relevelings(surveyor)} (reason, marker_ids, to_mm)
     values ({proposal.reason}, {marker_ids}::bigint[], {to_mm}::integer[]) returning id
     """))
-  Created(show_releveling(surveyor.in_office(), edit tx, id))
+  office = surveyor.in_office()
+  stored = find(edit tx, office, id)
+  Created(describe(edit tx, office, stored))
 }
 
 fn discard(surveyor: Surveyor, edit tx: Tx, id: Id<Relevelings>) {
@@ -189,12 +198,16 @@ data Approval is Json { stamp: Text }
 
 fn apply(surveyor: Surveyor, edit tx: Tx, id: Id<Relevelings>, approval: Approval) -> Releveling {
   // Only what this transaction has found to be a proposal with the surveyor's stamp is carried out.
-  claim before carry_out(_, _, approved) {
-    any show_releveling(_, _, found_id) returned found {
-      found_id == id
-        and found == approved
-        and found.status is :proposed
-        and found.stamp == approval.stamp
+  claim before carry_out(_, _, proposal, approved) {
+    any find(_, _, found_id) returned found {
+      any describe(_, _, described) returned description {
+        found_id == id
+          and found == proposal
+          and described == proposal
+          and description == approved
+          and approved.status is :proposed
+          and approved.stamp == approval.stamp
+      }
     }
   }
 
@@ -203,7 +216,8 @@ fn apply(surveyor: Surveyor, edit tx: Tx, id: Id<Relevelings>, approval: Approva
   claim never uses drafts.refresh except [carry_out]
 
   office = surveyor.in_office()
-  shown = show_releveling(office, edit tx, id)
+  stored = find(edit tx, office, id)
+  shown = describe(edit tx, office, stored)
   if shown.status is :applied { fail error.conflict(code: "already_applied") }
   if shown.status is :void {
     fail error.conflict("One of its markers has been deleted or merged.", code: "releveling_void")
@@ -213,14 +227,14 @@ fn apply(surveyor: Surveyor, edit tx: Tx, id: Id<Relevelings>, approval: Approva
     fail error.conflict("That isn't what it would do now. Read it again.", code: "preview_changed")
   }
 
-  carry_out(surveyor, edit tx, shown)
-  show_releveling(office, edit tx, id)
+  carry_out(surveyor, edit tx, stored, shown)
+  applied = find(edit tx, office, id)
+  describe(edit tx, office, applied)
 }
 
-fn carry_out(surveyor: Surveyor, edit tx: Tx, shown: Releveling) {
+fn carry_out(surveyor: Surveyor, edit tx: Tx, proposal: Stored, shown: Releveling) {
   // The record comes first, since the preview is of the heights as they are before.
-  office = surveyor.in_office()
-  preview = floors_of(office, find(edit tx, office, shown.id))
+  preview = floors_of(surveyor.in_office(), proposal)
   building_ids = floors.record(surveyor, edit tx, shown.id.value, preview)
   from_mm = shown.markers.map(shift => shift.from_mm)
   tx.must_change("""
