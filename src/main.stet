@@ -53,7 +53,8 @@ pub fn main() {
   // Check the settings first, since a migration can't be undone.
   http_config.validate(host)
 
-  // A change waits for its turn (access.stet), and at this level it then sees all that came before.
+  // A change waits for its turn (access/turns.stet), and at this level it then sees all that came
+  // before.
   var opened = db.open_from_settings(db.all_read_committed())
   opened.migrate<database.Migrations>()
 
