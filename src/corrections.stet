@@ -36,7 +36,7 @@ data Change is Json, Row {
   made_by: Int,
 }
 
-data Entry is Json, Row { id: Int, change: format.Flat<Change>, made_at: Moment }
+data HistoryLine is Json, Row { id: Int, change: format.Flat<Change>, made_at: Moment }
 
 // Changes take turns, so ids are in the order that they were made. `made_at` is from before the
 // wait.
@@ -45,10 +45,26 @@ fn list_history(
   edit tx: Tx,
   id: Id<Markers>,
   paging: Paging<NoFilter>,
-) -> Page<Entry> {
+) -> Page<HistoryLine> {
   marker = markers.find(edit tx, id)
   lines = access.history().where("{markers.on_marker(edit tx, marker.id.value)}")
-  tx.page<Entry>(lines, "id", paging.page())
+  tx.page<HistoryLine>(lines, "id", paging.page())
+}
+
+// Sets these columns on all of a marker's entries, and adds the line of history that says so.
+// `change` has to name an entry that isn't merged yet. Returns the entries' ids.
+fn change_marker(
+  surveyor: Surveyor,
+  edit tx: Tx,
+  columns: sql.Assign<Markers, sql.Everyone>,
+  change: Change,
+) -> List<Int> {
+  entries = tx.execute_all<Int>("""
+    update {access.edit_markers(surveyor)} set {columns} where survivor_id = {change.marker_id}
+    returning id
+    """)
+  tx.insert(access.edit_history(surveyor), change)
+  entries
 }
 
 // The marker as it now is, and what that did to the drafts.
@@ -72,11 +88,7 @@ pub fn set_height(
   releveling_id: Int? = none,
 ) -> List<Int> {
   marker = markers.find_unmerged(edit tx, id)
-  entries = markers.entries_of(edit tx, id.value)
-  tx.execute("""
-    update {access.edit_markers(surveyor)} set height_mm = {height_mm} where id = any({entries})
-    """)
-  tx.insert(access.edit_history(surveyor), Change {
+  change_marker(surveyor, edit tx, "height_mm = {height_mm}", Change {
     marker_id: id,
     kind: :corrected,
     from_mm: marker.height_mm,
@@ -85,8 +97,6 @@ pub fn set_height(
     reason,
     made_by: surveyor.account_id,
   })
-
-  entries
 }
 
 data Merge is Json { into: Id<Markers>, reason: Line, reinstate: Bool = false }
@@ -109,14 +119,8 @@ fn merge(surveyor: Surveyor, edit tx: Tx, id: Id<Markers>, request: Merge) -> Ou
   survivor = markers.find_unmerged(edit tx, request.into)
   require_mergeable(duplicate, survivor, request.reinstate)
 
-  entries = markers.entries_of(edit tx, id.value)
-  tx.execute("""
-    update {access.edit_markers(surveyor)}
-    set merged_into = {survivor.id}, height_mm = {survivor.height_mm},
-      is_retired = {survivor.is_retired}
-    where id = any({entries})
-    """)
-  tx.insert(access.edit_history(surveyor), Change {
+  columns: sql.Assign<Markers, sql.Everyone> = "merged_into = {survivor.id}, height_mm = {survivor.height_mm}, is_retired = {survivor.is_retired}"
+  entries = change_marker(surveyor, edit tx, columns, Change {
     marker_id: id,
     kind: :merged,
     from_mm: duplicate.height_mm,
@@ -153,10 +157,7 @@ fn retire(surveyor: Surveyor, edit tx: Tx, id: Id<Markers>, retirement: Retireme
   marker = markers.find_unmerged(edit tx, id)
   if marker.is_retired { fail error.conflict(code: "marker_retired") }
 
-  tx.execute(
-    "update {access.edit_markers(surveyor)} set is_retired = true where survivor_id = {id}"
-  )
-  tx.insert(access.edit_history(surveyor), Change {
+  _ = change_marker(surveyor, edit tx, "is_retired = true", Change {
     marker_id: id,
     kind: :retired,
     from_mm: marker.height_mm,

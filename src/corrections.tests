@@ -21,9 +21,9 @@ test "a correction recomputes drafts and prepares replacements, for that marker 
     expect practice.clerk.get("/reports/{signed}").int_at("floor_mm") == 3250
     expect [signed, untouched].map(id => practice.status_of(id)) == ["must_reissue", "current"]
 
-    entry = practice.crew.get("/markers/{marker}/history")
-    expect (entry.int_at("items.0.from_mm"), entry.int_at("items.0.to_mm")) == (3000, 2949)
-    expect entry.text_at("items.0.reason") == "leveled again"
+    history = practice.crew.get("/markers/{marker}/history")
+    expect (history.int_at("items.0.from_mm"), history.int_at("items.0.to_mm")) == (3000, 2949)
+    expect history.text_at("items.0.reason") == "leveled again"
     expect refusal(practice.correct(9, 0)) == "404 no_such_marker"
   })
 }
