@@ -1,7 +1,7 @@
 import keys
 import tasks
 import server/scenarios
-import ./scenes { Practice, redrafted, refusal, test_keys, with_practice }
+import ./scenes { Practice, fields, redrafted, refusal, test_keys, with_practice }
 
 with scenarios
 with Keys, keys.KeyChecks = test_keys()
@@ -21,7 +21,7 @@ test "a correction recomputes drafts and prepares replacements, for that marker 
     expect practice.clerk.get("/reports/{signed}").int_at("floor_mm") == 3250
     expect [signed, untouched].map(id => practice.status_of(id)) == ["must_reissue", "current"]
 
-    history = practice.crew.get("/markers/{marker}/history")
+    history = practice.history(marker)
     expect (history.int_at("items.0.from_mm"), history.int_at("items.0.to_mm")) == (3000, 2949)
     expect history.text_at("items.0.reason") == "leveled again"
     expect refusal(practice.correct(9, 0)) == "404 no_such_marker"
@@ -97,7 +97,7 @@ test "whatever fails, a correction is saved with its replacement, and a retry do
     expect practice.newest_report(building).int_at("marker_mm") == height
 
     expect redrafted(retrying.correct(marker, 2900)) == [1, 0, 0]
-    expect practice.crew.get("/markers/{marker}/history").int_at("items.size") == 1
+    expect practice.history(marker).int_at("items.size") == 1
   })
 }
 
@@ -118,7 +118,7 @@ test "a merged entry's buildings follow the survivor, through later merges and c
     expect (draft.int_at("marker_id"), draft.int_at("floor_mm")) == (c, 3280)
     entry = practice.crew.get("/markers/{a}")
     expect (entry.int_at("merged_into"), entry.int_at("height_mm")) == (c, 3030)
-    expect practice.crew.get("/markers/{a}/history").int_at("items.0.from_mm") == 3000
+    expect practice.history(a).int_at("items.0.from_mm") == 3000
   })
 }
 
@@ -177,7 +177,7 @@ test "a merge that races a correction and a reading leaves true reports and a tr
     expect drafts.int_at("items.size") == if is_measured { 2 } else { 1 }
     for i in 0..drafts.int_at("items.size") { expect drafts.int_at("items.{i}.floor_mm") == 3150 }
 
-    merged = practice.crew.get("/markers/{duplicate}/history")
+    merged = practice.history(duplicate)
     expect merged.int_at("items.0.to_mm") == replies[0].int_at("marker.height_mm")
   })
 }
@@ -193,7 +193,7 @@ test "corrections that race each other leave one replacement, and a history with
     })
 
     expect counts.sorted() == [[0, 1, 0], [0, 1, 0], [1, 0, 0]]
-    history = practice.crew.get("/markers/{marker}/history")
+    history = practice.history(marker)
     var height = 3000
     for i in 0..3 {
       expect history.int_at("items.{i}.from_mm") == height
@@ -220,12 +220,6 @@ test "a retired marker takes no readings, but its reports stand and can be corre
   })
 }
 
-// Returns one field of each item in a list.
-fn Practice.column(self, path: Str, field: Str) -> List<Text> {
-  list = @clerk.get(path)
-  List.filled_by(list.int_at("items.size"), i => list.text_at("items.{i}.{field}"))
-}
-
 // Markers 1, 2 and 3 each have a signed report, on the building with the same id. Then 1 is merged
 // into 2, which is corrected.
 fn with_corrected_merge(scene: fn(Practice)) {
@@ -243,25 +237,25 @@ fn with_corrected_merge(scene: fn(Practice)) {
 test "a search by either of a marker's entries finds every report to reissue" {
   with_corrected_merge(practice => {
     for entry in [2, 1] {
-      to_reissue = "/reports?status=must_reissue&marker_id={entry}"
-      expect practice.column(to_reissue, "building_id") == ["1", "2"]
-      expect practice.column(to_reissue, "marker_id") == ["1", "2"]
+      to_reissue = practice.clerk.get("/reports?status=must_reissue&marker_id={entry}")
+      expect fields(to_reissue, "building_id") == ["1", "2"]
+      expect fields(to_reissue, "marker_id") == ["1", "2"]
 
-      drafts = "/reports?status=draft&marker_id={entry}"
-      expect practice.column(drafts, "marker_id") == ["2", "2"]
-      expect practice.column(drafts, "floor_mm") == ["3170", "3170"]
-      expect practice.column(drafts, "side") == ["below", "below"]
+      drafts = practice.clerk.get("/reports?status=draft&marker_id={entry}")
+      expect fields(drafts, "marker_id") == ["2", "2"]
+      expect fields(drafts, "floor_mm") == ["3170", "3170"]
+      expect fields(drafts, "side") == ["below", "below"]
     }
 
-    expect practice.column("/reports?marker_id=3", "building_id") == ["3"]
-    expect practice.column("/reports?marker_id=3", "status") == ["current"]
-    expect practice.column("/reports?marker_id=9", "id") == []
+    expect fields(practice.clerk.get("/reports?marker_id=3"), "building_id") == ["3"]
+    expect fields(practice.clerk.get("/reports?marker_id=3"), "status") == ["current"]
+    expect fields(practice.clerk.get("/reports?marker_id=9"), "id") == []
 
     expect redrafted(practice.merge(2, into: 3)) == [0, 0, 2]
     for entry in 1..=3 {
-      reports = "/reports?marker_id={entry}"
-      expect practice.column(reports, "marker_id") == ["1", "2", "3"]
-      expect practice.column(reports, "status") == ["current", "current", "current"]
+      reports = practice.clerk.get("/reports?marker_id={entry}")
+      expect fields(reports, "marker_id") == ["1", "2", "3"]
+      expect fields(reports, "status") == ["current", "current", "current"]
     }
   })
 }
@@ -270,8 +264,8 @@ test "a search by either of a marker's entries finds the readings from both" {
   with_corrected_merge(practice => {
     for entry in [2, 1] {
       readings = "/readings?marker_id={entry}"
-      expect practice.column(readings, "marker_id") == ["1", "2"]
-      expect practice.column("{readings}&building_id=1", "id") == ["1"]
+      expect fields(practice.clerk.get(readings), "marker_id") == ["1", "2"]
+      expect fields(practice.clerk.get("{readings}&building_id=1"), "id") == ["1"]
 
       first = practice.clerk.get("{readings}&limit=1")
       expect (first.int_at("items.size"), first.int_at("items.0.id")) == (1, 1)
@@ -285,30 +279,22 @@ test "a search by either of a marker's entries finds the readings from both" {
   })
 }
 
-// Returns each line of a marker's history, as in "1 corrected 3000 2920".
-fn Practice.history(self, marker: Int) -> List<Text> {
-  list = @crew.get("/markers/{marker}/history")
-  List.filled_by(list.int_at("items.size"), i => {
-    ["marker_id", "kind", "from_mm", "to_mm"]
-      .map(field => list.text_at("items.{i}.{field}"))
-      .join(" ")
-  })
-}
+const line_fields: Str = "marker_id kind from_mm to_mm"
 
 test "a marker's history has the lines of all its entries, whichever is named" {
   with_corrected_merge(practice => {
     lines: List<Text> = ["1 merged 3000 3000", "2 corrected 3000 2920"]
-    for entry in [2, 1] { expect practice.history(entry) == lines }
-    expect practice.history(3) == []
+    for entry in [2, 1] { expect fields(practice.history(entry), line_fields) == lines }
+    expect fields(practice.history(3), line_fields) == []
 
     expect practice.merge(2, into: 3).status() == 200
     for entry in 1..=3 {
-      expect practice.history(entry) == lines + ["2 merged 2920 3000"]
+      expect fields(practice.history(entry), line_fields) == lines + ["2 merged 2920 3000"]
 
       path = "/markers/{entry}/history?limit=2"
-      expect practice.column(path, "id") == ["1", "2"]
+      expect fields(practice.clerk.get(path), "id") == ["1", "2"]
       next = practice.clerk.get(path).text_at("next")
-      expect practice.column("{path}&after={next}", "merged_into") == ["3"]
+      expect fields(practice.clerk.get("{path}&after={next}"), "merged_into") == ["3"]
     }
 
     expect refusal(practice.crew.get("/markers/9/history")) == "404 no_such_marker"
@@ -333,14 +319,15 @@ test "a retired entry is merged into a live one only if the surveyor asks to rei
 
     expect practice.crew.get("/markers/{retired}").body == before
     expect practice.status_of(signed) == "current"
-    expect practice.history(live) == []
+    expect fields(practice.history(live), line_fields) == []
 
     expect redrafted(practice.merge(retired, into: live, reinstate: true)) == [1, 0, 0]
     draft = practice.newest_report(building)
     expect (draft.int_at("floor_mm"), draft.text_at("side")) == (3150, "below")
     expect not practice.is_retired(retired) and not practice.is_retired(live)
     expect practice.measure(building, live, 250).status() == 201
-    expect practice.history(live) == ["1 retired 3000 3000", "1 merged 3000 2900"]
+    expect fields(practice.history(live), line_fields)
+      == ["1 retired 3000 3000", "1 merged 3000 2900"]
   })
 }
 

@@ -1,14 +1,11 @@
 import keys
-import server/scenarios
-import ./scenes { Practice, redrafted, test_keys, with_practice }
+import server/scenarios { Reply }
+import ./scenes { Practice, fields, redrafted, test_keys, with_practice }
 
 with scenarios
 with Keys, keys.KeyChecks = test_keys()
 
-fn crossed(practice: Practice, query: Str = "") -> List<Int> {
-  page = practice.clerk.get("/crossings?{query}")
-  List.filled_by(page.int_at("items.size"), i => page.int_at("items.{i}.building_id"))
-}
+fn Practice.crossings(self, query: Str = "") -> Reply { @clerk.get("/crossings{query}") }
 
 test "a correction lists just the buildings that it takes across the flood level" {
   with_practice(practice => {
@@ -18,22 +15,22 @@ test "a correction lists just the buildings that it takes across the flood level
     buildings = [199, 200, 249, 250].map(rise => practice.survey(marker, rise))
     for building in buildings { _ = practice.issue(building) }
     _never_signed = practice.survey(marker, 200)
-    expect crossed(practice).is_empty()
+    expect fields(practice.crossings(), "building_id").is_empty()
 
     _ = practice.correct(marker, 2950)
-    expect crossed(practice) == [buildings[1], buildings[2]]
-    first = practice.clerk.get("/crossings?limit=1")
+    expect fields(practice.crossings(), "building_id") == ["2", "3"]
+    first = practice.crossings("?limit=1")
     expect (first.int_at("items.0.old_floor_mm"), first.int_at("items.0.floor_mm")) == (3200, 3150)
-    expect crossed(practice, "after={first.text_at("next")}") == [buildings[2]]
+    expect fields(practice.crossings("?after={first.text_at("next")}"), "building_id") == ["3"]
 
     _ = practice.issue(buildings[1])
-    expect crossed(practice, "is_signed=true") == [buildings[1]]
-    expect crossed(practice, "is_signed=false") == [buildings[2]]
+    expect fields(practice.crossings("?is_signed=true"), "building_id") == ["2"]
+    expect fields(practice.crossings("?is_signed=false"), "building_id") == ["3"]
 
     // The crossing that wasn't signed is withdrawn, and the signed one is crossed back.
     _ = practice.correct(marker, 3000)
-    expect crossed(practice, "side=at_or_above") == [buildings[1]]
-    expect crossed(practice, "side=below").is_empty()
+    expect fields(practice.crossings("?side=at_or_above"), "building_id") == ["2"]
+    expect fields(practice.crossings("?side=below"), "building_id").is_empty()
   })
 }
 
@@ -46,7 +43,7 @@ test "a building stays listed after a later replacement on the same side" {
       _ = practice.correct(marker, height)
     }
 
-    expect crossed(practice, "side=below") == [building]
+    expect fields(practice.crossings("?side=below"), "building_id") == ["{building}"]
   })
 }
 
@@ -58,10 +55,10 @@ test "a crossing takes a corrected address, and is otherwise as it was" {
     _ = practice.issue(building)
     _ = practice.correct(marker, 2990)
     if is_signed { _ = practice.issue(building) }
-    before = practice.clerk.get("/crossings").body
+    before = practice.crossings().body
     _ = practice.correct_address(building, "2 Hill Street")
-    expect crossed(practice) == [building]
-    expect practice.clerk.get("/crossings").body == before.replace("1 Shore Road", "2 Hill Street")
+    expect fields(practice.crossings(), "building_id") == ["{building}"]
+    expect practice.crossings().body == before.replace("1 Shore Road", "2 Hill Street")
   })
 }
 
@@ -71,29 +68,24 @@ test "a crossing shows how far under its floor is today" {
     building = practice.survey(marker, 250)
     _ = practice.issue(building)
     _ = practice.correct(marker, 2900)
-    expect figures(practice, "is_signed floor_mm today_floor_mm today_flood_mm")
-      == "false 3150 3150 3200"
+    expect fields(practice.crossings(), "is_signed floor_mm today_floor_mm today_flood_mm")
+      == ["false 3150 3150 3200"]
 
     replacement = practice.issue(building)
     _ = practice.correct(marker, 2400)
-    expect figures(practice, "report_id is_signed old_floor_mm floor_mm today_floor_mm")
-      == "{replacement} true 3250 3150 2650"
-    before = practice.clerk.get("/crossings").body
+    expect fields(practice.crossings(), "report_id is_signed old_floor_mm floor_mm today_floor_mm")
+      == ["{replacement} true 3250 3150 2650"]
+    before = practice.crossings().body
     _ = practice.issue(building)
-    expect practice.clerk.get("/crossings").body == before
+    expect practice.crossings().body == before
 
     _ = practice.set_flood_level(building, 3300)
-    expect figures(practice, "flood_mm today_flood_mm today_floor_mm") == "3200 3300 2650"
+    expect fields(practice.crossings(), "flood_mm today_flood_mm today_floor_mm")
+      == ["3200 3300 2650"]
     expect redrafted(practice.set_flood_level(building, 3200)) == [0, 0, 1]
-    expect practice.clerk.get("/crossings").body == before
+    expect practice.crossings().body == before
 
     _ = practice.correct_address(building, "2 Hill Street")
-    expect practice.clerk.get("/crossings").body == before.replace("1 Shore Road", "2 Hill Street")
+    expect practice.crossings().body == before.replace("1 Shore Road", "2 Hill Street")
   })
-}
-
-// Returns these fields of the first crossing, with spaces between them.
-fn figures(practice: Practice, names: Str) -> Text {
-  page = practice.clerk.get("/crossings")
-  names.words().map(name => page.json_at("items.0.{name}")).join(" ")
 }

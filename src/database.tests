@@ -386,7 +386,7 @@ test "the database won't rewrite a marker's history, or delete it before the mar
     expect attempt("delete from marker_change").contains("history_is_kept")
     expect attempt("delete from marker where id = {duplicate}").contains("merged_entry_is_kept")
     expect attempt("truncate marker_change") != "saved"
-    expect practice.crew.get("/markers/{duplicate}/history").int_at("items.size") == 2
+    expect practice.history(duplicate).int_at("items.size") == 2
 
     expect practice.surveyor.delete("/markers/{survivor}").status() == 204
     expect test_db.rows("select id from marker_change").is_empty()
@@ -473,15 +473,26 @@ test "the database won't change, add to or delete the record of a re-leveling" {
   })
 }
 
-// Marks re-leveling 1 as applied, and corrects the first `count` markers from 3000.
-fn apply_by_hand(count: Int, to_mm: Int) -> Text {
+type Way = insert | update | upsert
+
+// Writes a re-leveling of markers 1 and 2 as applied, but corrects only `lined`, from 3000 to
+// `to_mm`. An insert adds re-leveling 2, and the other ways change re-leveling 1.
+fn write_as_applied(way: Way, lined: [Int], to_mm: Int) -> Text {
+  id = if way is :insert { 2 } else { 1 }
   attempt("""
-    with corrected as (update marker set height_mm = {to_mm} where id <= {count} returning id),
+    with corrected as (update marker set height_mm = {to_mm} where id = any({lined}) returning id),
     recorded as (
       insert into marker_change (marker_id, kind, from_mm, to_mm, reason, made_by, releveling_id)
-      select id, 'corrected', 3000, {to_mm}, 'x', {surveyor_id}, 1 from corrected)
-    update releveling set from_mm = array[3000, 3000], building_count = 0,
-      applied_by = {surveyor_id}, applied_at = now()
+      select id, 'corrected', 3000, {to_mm}, 'x', {surveyor_id}, {id} from corrected),
+    updated as (
+      update releveling set from_mm = array[3000, 3000], building_count = 0,
+        applied_by = {surveyor_id}, applied_at = now()
+      where id = {id} and {way is :update})
+    insert into releveling (id, reason, marker_ids, from_mm, to_mm, building_count, applied_by, applied_at)
+    select {id}, 'x', array[1, 2], array[3000, 3000], array[{to_mm}, {to_mm}], 0, {surveyor_id}, now()
+    where {way is not :update}
+    on conflict (id) do update set from_mm = excluded.from_mm, building_count = 0,
+      applied_by = excluded.applied_by, applied_at = excluded.applied_at
     """)
 }
 
@@ -496,9 +507,9 @@ test "the database takes a re-leveling whole, and only once" {
   with_practice(practice => {
     _ = practice.propose([(practice.add_marker(3000), 3000), (practice.add_marker(3000), 3000)])
     expect add_releveled_line().contains("line_matches_its_releveling")
-    expect apply_by_hand(count: 1, to_mm: 3000).contains("releveling_corrects_every_marker")
-    expect apply_by_hand(count: 2, to_mm: 2900).contains("line_matches_its_releveling")
-    expect apply_by_hand(count: 2, to_mm: 3000) == "saved"
+    expect write_as_applied(:update, [1], 3000).contains("releveling_corrects_every_marker")
+    expect write_as_applied(:update, [1, 2], 2900).contains("line_matches_its_releveling")
+    expect write_as_applied(:update, [1, 2], 3000) == "saved"
     expect add_releveled_line().contains("releveled_once")
   })
 }
@@ -514,35 +525,13 @@ test "the database refuses an imported re-leveling that corrected nothing" {
   })
 }
 
-type Way = insert | update | upsert
-
-// Writes re-leveling `id` as taking markers 1 and 2 from 3000 to 2900, but corrects only `lined`.
-fn write_as_applied(way: Way, id: Int, lined: [Int]) -> Text {
-  attempt("""
-    with corrected as (update marker set height_mm = 2900 where id = any({lined}) returning id),
-    recorded as (
-      insert into marker_change (marker_id, kind, from_mm, to_mm, reason, made_by, releveling_id)
-      select id, 'corrected', 3000, 2900, 'x', {surveyor_id}, {id} from corrected),
-    updated as (
-      update releveling set from_mm = array[3000, 3000], building_count = 0,
-        applied_by = {surveyor_id}, applied_at = now()
-      where id = {id} and {way is :update})
-    insert into releveling (id, reason, marker_ids, from_mm, to_mm, building_count, applied_by, applied_at)
-    select {id}, 'x', array[1, 2], array[3000, 3000], array[2900, 2900], 0, {surveyor_id}, now()
-    where {way is not :update}
-    on conflict (id) do update set from_mm = excluded.from_mm, building_count = 0,
-      applied_by = excluded.applied_by, applied_at = excluded.applied_at
-    """)
-}
-
 test "however it's written, a re-leveling becomes applied just when each marker has its line" {
   way = each(Way.all)
   lined = [1, 2, 3].filter(_ => each(false, true))
   with_practice(practice => {
     for _ in 0..3 { _ = practice.add_marker(3000) }
     _ = practice.propose([(1, 2900), (2, 2900)])
-    id = if way is :insert { 2 } else { 1 }
-    expect (write_as_applied(way, id, lined) == "saved") == (lined == [1, 2])
+    expect (write_as_applied(way, lined, 2900) == "saved") == (lined == [1, 2])
 
     // The lines go with their markers, and the record stays.
     for marker in 1..=3 {

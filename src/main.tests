@@ -7,7 +7,7 @@ import ./model {
   Action, ListedBuilding, ListedCrossing, ListedFloor, ListedMarker, ListedReading, ListedReport,
   Model, ShownPlan, foreign_entry,
 }
-import ./scenes { Practice, redrafted, refusal, test_keys, with_practice }
+import ./scenes { Practice, fields, items, redrafted, refusal, test_keys, with_practice }
 
 with scenarios
 with Keys, keys.KeyChecks = test_keys()
@@ -85,7 +85,7 @@ fn take_step(practice: Practice, edit register: Model, action: Action) {
 }
 
 fn expect_list<T: json.Json + Owned + Equal>(practice: Practice, path: Str, expected: List<T>) {
-  expect json.decode<List<T>>(practice.clerk.get(path).json_at("items")) == expected
+  expect items<T>(practice.clerk.get(path)) == expected
 }
 
 fn compare_lists(practice: Practice, register: Model) {
@@ -103,7 +103,7 @@ fn compare_plan(practice: Practice, register: Model, plan: Int) {
   path = "/relevelings/{plan + 1}"
   (shown, page) = (practice.clerk.get(path), practice.clerk.get("{path}/buildings"))
   expect json.decode<ShownPlan>(shown.body) == register.shown_plan(plan)
-  expect json.decode<List<ListedFloor>>(page.json_at("items")) == register.listed_floors(plan)
+  expect items<ListedFloor>(page) == register.listed_floors(plan)
   expect page.text_at("stamp") == shown.text_at("stamp")
 }
 
@@ -131,18 +131,9 @@ fn compare_histories_and_filters(practice: Practice, register: Model) {
   for plan in register.listed_plans() { compare_plan(practice, register, plan.id - 1) }
 }
 
-fn listed_ids(practice: Practice, path: Str) -> List<Int> {
-  list = practice.clerk.get(path)
-  List.filled_by(list.int_at("items.size"), i => list.int_at("items.{i}.id"))
-}
-
-fn listed_markers(practice: Practice) -> List<ListedMarker> {
-  json.decode<List<ListedMarker>>(practice.clerk.get("/markers").json_at("items"))
-}
-
 // Returns each measured building's floor and side, as its newest report has them.
 fn reported_floors(practice: Practice) -> Map<Int, (Int, Text)> {
-  reports = json.decode<List<ListedReport>>(practice.clerk.get("/reports").json_at("items"))
+  reports = items<ListedReport>(practice.clerk.get("/reports"))
   newest = reports.filter(report => report.replacement_id is none)
   Map.of(newest, report => (report.building_id, (report.floor_mm, report.side)))
 }
@@ -152,7 +143,7 @@ fn expect_as_previewed(practice: Practice, id: Int, take_action: fn()) {
   path = "/relevelings/{id}"
   proposal = practice.clerk.get(path)
   if proposal.status() == 404 or proposal.text_at("status") != "proposed" { return take_action() }
-  rows = json.decode<List<ListedFloor>>(practice.clerk.get("{path}/buildings").json_at("items"))
+  rows = items<ListedFloor>(practice.clerk.get("{path}/buildings"))
   var floors = reported_floors(practice)
   take_action()
   if practice.clerk.get(path).text_at("status") == "applied" {
@@ -166,13 +157,13 @@ fn expect_as_previewed(practice: Practice, id: Int, take_action: fn()) {
 fn apart_from_address(practice: Practice, building: Int) -> List<Text> {
   clerk = practice.clerk
   var kept: List<Text> = [clerk.get("/markers").body, clerk.get("/readings").body]
-  for row in json.decode<List<ListedBuilding>>(clerk.get("/buildings").json_at("items")) {
+  for row in items<ListedBuilding>(clerk.get("/buildings")) {
     kept.push(
       json.encode(if row.id == building { ListedBuilding { ..copy row, address: "" } } else { row })
     )
   }
 
-  for row in json.decode<List<ListedReport>>(clerk.get("/reports").json_at("items")) {
+  for row in items<ListedReport>(clerk.get("/reports")) {
     if row.building_id != building {
       kept.push(json.encode(row))
     } else if row.status != "draft" {
@@ -180,7 +171,7 @@ fn apart_from_address(practice: Practice, building: Int) -> List<Text> {
     }
   }
 
-  for row in json.decode<List<ListedCrossing>>(clerk.get("/crossings").json_at("items")) {
+  for row in items<ListedCrossing>(clerk.get("/crossings")) {
     kept.push(json.encode(ListedCrossing { ..copy row, address: "" }))
   }
 
@@ -191,9 +182,9 @@ fn apart_from_address(practice: Practice, building: Int) -> List<Text> {
 // says.
 fn expect_crossings_of_today(practice: Practice) {
   clerk = practice.clerk
-  for row in json.decode<List<ListedCrossing>>(clerk.get("/crossings").json_at("items")) {
-    readings = clerk.get("/readings?building_id={row.building_id}").json_at("items")
-    [.., newest] = json.decode<List<ListedReading>>(readings) else panic("it has been measured")
+  for row in items<ListedCrossing>(clerk.get("/crossings")) {
+    readings = clerk.get("/readings?building_id={row.building_id}")
+    [.., newest] = items<ListedReading>(readings) else panic("it has been measured")
     marker_mm = clerk.get("/markers/{newest.marker_id}").int_at("height_mm")
     expect row.today_floor_mm == marker_mm + newest.rise_mm
     expect row.today_flood_mm == clerk.get("/buildings/{row.building_id}").int_at("flood_mm")
@@ -203,15 +194,15 @@ fn expect_crossings_of_today(practice: Practice) {
 
 // The model could share a mistake with the server, so this goes by the server's replies alone.
 fn expect_no_harm(practice: Practice, action: Action, newest_plan_id: Int, take_action: fn()) {
-  retired = listed_markers(practice).filter(entry => entry.is_retired)
+  retired = items<ListedMarker>(practice.clerk.get("/markers")).filter(entry => entry.is_retired)
   match action {
     // A search for the corrected marker finds each report that the correction made untrue.
     :correct(entry, _) => {
       to_reissue = "/reports?status=must_reissue"
-      before = listed_ids(practice, to_reissue)
+      before = fields(practice.clerk.get(to_reissue), "id")
       take_action()
-      found = listed_ids(practice, "{to_reissue}&marker_id={entry + 1}")
-      expect listed_ids(practice, to_reissue).all(id => before.has(id) or found.has(id))
+      found = fields(practice.clerk.get("{to_reissue}&marker_id={entry + 1}"), "id")
+      expect fields(practice.clerk.get(to_reissue), "id").all(id => before.has(id) or found.has(id))
     }
     :apply(age) | :look_and_apply(age) =>
       expect_as_previewed(practice, newest_plan_id - age, take_action)
@@ -226,7 +217,8 @@ fn expect_no_harm(practice: Practice, action: Action, newest_plan_id: Int, take_
   expect_crossings_of_today(practice)
 
   // An entry only comes back into use when the surveyor asks to reinstate its marker.
-  for entry in listed_markers(practice).filter(entry => not entry.is_retired) {
+  entries = items<ListedMarker>(practice.clerk.get("/markers"))
+  for entry in entries.filter(entry => not entry.is_retired) {
     was = retired.first_where(earlier => earlier.id == entry.id) else continue
     expect action is :merge_and_reinstate(duplicate, _)
       and duplicate + 1 == (was.merged_into else was.id)

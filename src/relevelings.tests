@@ -2,7 +2,7 @@ import keys
 import tasks
 import server/scenarios { Reply }
 import server/test_db
-import ./scenes { Practice, redrafted, refusal, test_keys, with_practice }
+import ./scenes { Practice, fields, redrafted, refusal, test_keys, with_practice }
 
 with scenarios
 with Keys, keys.KeyChecks = test_keys()
@@ -101,13 +101,6 @@ fn propose_for_town(practice: Practice) -> Reply {
   }
 
   practice.propose([(marker_a, 2920), (marker_b, 2050), (marker_d, 500)])
-}
-
-// Returns these fields of each of a list's items, with spaces between them.
-fn fields(list: Reply, names: Str) -> List<Text> {
-  List.filled_by(list.int_at("items.size"), i => {
-    names.words().map(name => list.json_at("items.{i}.{name}").replace(`"`, "")).join(" ")
-  })
 }
 
 const figures: Str =
@@ -217,11 +210,6 @@ test "a void proposal has no rows, even for the markers that are left" {
 
 // ## Applying
 
-fn history_of(practice: Practice, marker: Int) -> Text {
-  history = practice.crew.get("/markers/{marker}/history")
-  fields(history, "kind from_mm to_mm releveling_id made_by reason").join("; ")
-}
-
 // These are the ticket's cases 2 to 6.
 test "a re-leveling is applied as it was read, and goes on showing what it did" {
   with_practice(practice => {
@@ -245,7 +233,8 @@ test "a re-leveling is applied as it was read, and goes on showing what it did" 
       (marker_b, "2000 2050"),
       (marker_d, "500 500"),
     ] {
-      expect history_of(practice, marker) == "corrected {shift} 1 1 the town was leveled again"
+      expect fields(practice.history(marker), "kind from_mm to_mm releveling_id made_by reason")
+        == ["corrected {shift} 1 1 the town was leveled again"]
     }
 
     expect fields(practice.clerk.get("/crossings"), "building_id") == ["1", "3", "4"]
@@ -454,7 +443,7 @@ test "of two surveyors who apply the same proposal at once, or overlapping ones,
 
     expect replies.filter(reply => reply.status() != 200).map(reply => refusal(reply))
       == [if is_same { "409 already_applied" } else { "409 preview_changed" }]
-    expect practice.crew.get("/markers/{marker_b}/history").int_at("items.size") == 1
+    expect practice.history(marker_b).int_at("items.size") == 1
   })
 }
 
@@ -474,7 +463,7 @@ test "whatever fails, a re-leveling is saved whole or not at all, and a retry do
     expect state is ("proposed", "3000 2000 3010 500", 0) | ("applied", "2920 2050 3010 500", 3)
 
     expect counts(retrying.apply(proposal)) == [3, 1, 0, 2]
-    expect practice.crew.get("/markers/{marker_d}/history").int_at("items.size") == 1
+    expect practice.history(marker_d).int_at("items.size") == 1
   })
 }
 

@@ -103,6 +103,8 @@ pub fn Practice.retire(self, marker: Int) -> Reply {
   @surveyor.post("/markers/{marker}/retire", `{"reason":"lost to a storm"}`)
 }
 
+pub fn Practice.history(self, marker: Int) -> Reply { @crew.get("/markers/{marker}/history") }
+
 pub fn Practice.set_flood_level(self, building: Int, flood_mm: Int) -> Reply {
   @clerk.put("/buildings/{building}/flood-level", json.object().put("flood_mm", flood_mm).finish())
 }
@@ -139,6 +141,17 @@ pub fn Practice.apply_stamp(self, releveling: Int, stamp: Str) -> Reply {
 
 pub fn Practice.discard(self, releveling: Reply) -> Reply {
   @surveyor.delete("/relevelings/{releveling.int_at("id")}")
+}
+
+pub fn items<T: json.Json + Owned>(list: Reply) -> List<T> {
+  json.decode<List<T>>(list.json_at("items"))
+}
+
+// Returns these fields of each of a list's items, with spaces between them.
+pub fn fields(list: Reply, names: Str) -> List<Text> {
+  List.filled_by(list.int_at("items.size"), i => {
+    names.words().map(name => list.json_at("items.{i}.{name}").replace(`"`, "")).join(" ")
+  })
 }
 
 // Returns how many drafts a change has prepared, recomputed and withdrawn.
