@@ -3,27 +3,25 @@
 import os
 import subprocess
 
-from served import call, local, run_sql, serving
+from served import run_sql, serving
 
 READS = ["/markers", "/markers/1/history", "/relevelings/1", "/relevelings/1/buildings"]
 
 
 def fill(surveyor):
-    def post(path, **body):
-        return call(surveyor, "POST", path, body)
-
-    post("/datums", name="NAVD88")
+    surveyor.post("/datums", name="NAVD88")
     for _ in range(3):
-        post("/markers", name="BM", datum_id=1, height_mm=3000)
-    post("/markers/2/merge", into=1, reason="x")
-    post("/markers/1/retire", reason="x")
+        surveyor.post("/markers", name="BM", datum_id=1, height_mm=3000)
+    surveyor.post("/markers/2/merge", into=1, reason="x")
+    surveyor.post("/markers/1/retire", reason="x")
     heights = [{"marker_id": marker, "height_mm": 2900} for marker in [1, 3]]
-    post("/relevelings/1/apply", stamp=post("/relevelings", reason="x", markers=heights)["stamp"])
+    proposal = surveyor.post("/relevelings", reason="x", markers=heights)
+    surveyor.post("/relevelings/1/apply", stamp=proposal["stamp"])
     run_sql("delete from marker where id = 3")
 
 
 def read_all(surveyor):
-    return [call(surveyor, "GET", path) for path in READS]
+    return [surveyor.get(path) for path in READS]
 
 
 def refusal_of(statement):
@@ -31,16 +29,15 @@ def refusal_of(statement):
         ["psql", "--command", statement, os.environ["DATABASE_URL"]], capture_output=True, text=True).stderr
 
 
-with serving() as token:
-    fill(token)
-    before = read_all(token)
+with serving() as client:
+    fill(client)
+    before = read_all(client)
 
 # The backup drops each table before it makes it again.
 run_sql(subprocess.check_output(["pg_dump", "--clean", os.environ["DATABASE_URL"]], text=True))
-local.connection.close()
 
-with serving() as token:
-    assert read_all(token) == before
+with serving() as client:
+    assert read_all(client) == before
 
 assert "merged_entry_retires_with_survivor" in refusal_of("update marker set is_retired = false where id = 2")
 assert "new_releveling_corrects_every_marker" in refusal_of("""

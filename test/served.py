@@ -7,46 +7,77 @@ import subprocess
 import sys
 import threading
 import time
+import types
 
 MOST_BUILDINGS = 20_000
 ADMIN = "the-admin-token-for-this-script"
 FLOOD_MM = 3200
+LONGEST_IDLE_S = 1
 local = threading.local()
 
 
-def call(token, method, path, body=None):
+def connection():
+    """Returns this thread's connection, which opens again by itself once it's closed."""
     if not hasattr(local, "connection"):
         local.connection = http.client.HTTPConnection("127.0.0.1", int(os.environ["PORT"]))
-    headers = {"authorization": f"Bearer {token}", "content-type": "application/json"}
-    local.connection.request(method, path, body and json.dumps(body), headers)
-    reply = local.connection.getresponse()
-    text = reply.read()
-    assert reply.status < 300, (method, path, reply.status, text)
-    return json.loads(text)
+    elif time.monotonic() - local.last_used > LONGEST_IDLE_S:
+        # The server may have closed its end while this one was idle.
+        local.connection.close()
+    local.last_used = time.monotonic()
+    return local.connection
 
 
-def every_item(token, path):
-    page = call(token, "GET", path)
-    items = page["items"]
-    while page.get("next"):
-        page = call(token, "GET", f"{path}&after={page['next']}")
-        items += page["items"]
-    return items
+class Client:
+    """Calls the server with one token, from any thread. Each call has to succeed."""
+
+    def __init__(self, token):
+        self.headers = {"authorization": f"Bearer {token}", "content-type": "application/json"}
+
+    def call(self, method, path, body=None):
+        line = connection()
+        try:
+            line.request(method, path, body and json.dumps(body), self.headers)
+            reply = line.getresponse()
+            text = reply.read()
+        except ConnectionError:
+            line.close()
+            raise
+        assert reply.status < 300, (method, path, reply.status, text)
+        return json.loads(text)
+
+    def get(self, path):
+        return self.call("GET", path)
+
+    def post(self, path, **body):
+        return self.call("POST", path, body)
+
+    def put(self, path, **body):
+        return self.call("PUT", path, body)
+
+    def every_item(self, path):
+        page = self.get(path)
+        items = page["items"]
+        while page.get("next"):
+            page = self.get(f"{path}&after={page['next']}")
+            items += page["items"]
+        return items
 
 
-def timed(label, work):
+@contextlib.contextmanager
+def timed(label):
+    """Prints how long its block took, and leaves that in the `seconds` of what it gives."""
+    timing = types.SimpleNamespace()
     began = time.monotonic()
-    result = work()
-    print(f"{label}: {time.monotonic() - began:.2f} s", flush=True)
-    return result
+    yield timing
+    timing.seconds = time.monotonic() - began
+    print(f"{label}: {timing.seconds:.2f} s", flush=True)
 
 
 def wait_until_up():
     for _ in range(300):
         try:
-            return call(ADMIN, "GET", "/accounts")
+            return Client(ADMIN).get("/accounts")
         except ConnectionError:
-            local.connection.close()
             time.sleep(0.1)
     sys.exit("the server didn't start")
 
@@ -83,13 +114,13 @@ def issue_by_sql(marker, count, spread=1):
 
 @contextlib.contextmanager
 def serving():
-    """Runs the server, and gives a surveyor's token."""
+    """Runs the server, and gives a surveyor's client."""
     with open("server.log", "w") as log:
         server = subprocess.Popen(
             [os.environ["PROGRAM"]], env={**os.environ, "ADMIN_TOKEN": ADMIN}, stdout=log, stderr=log)
         try:
             wait_until_up()
-            yield call(ADMIN, "POST", "/accounts", {"name": "Sue", "role": "surveyor"})["token"]
+            yield Client(Client(ADMIN).post("/accounts", name="Sue", role="surveyor")["token"])
         finally:
             server.terminate()
             server.wait()
