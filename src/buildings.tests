@@ -2,7 +2,7 @@ import json
 import keys
 import tasks
 import server/scenarios
-import ./scenes { Practice, admin, redrafted, refusal, test_keys, with_practice }
+import ./scenes { Practice, admin, fields, redrafted, refusal, test_keys, with_practice }
 
 with scenarios
 with Keys, keys.KeyChecks = test_keys()
@@ -33,36 +33,59 @@ fn address_of(practice: Practice, building: Int) -> Text {
   practice.crew.get("/buildings/{building}").text_at("address")
 }
 
-// These are the ticket's cases 1 to 7.
-test "an address is corrected on its building and its draft, and nothing else changes" {
+// Building 1 has a mistyped address, and a draft from marker 1. Building 2 hasn't been measured.
+fn with_shore_road(scene: fn(Practice)) {
   with_practice(practice => {
-    (clerk, marker) = (practice.clerk, practice.add_marker(3000))
+    marker = practice.add_marker(3000)
     for address in ["12 Shore Raod", "14 Shore Road"] { _ = practice.add_building(3200, address) }
-    reading = practice.measure(1, marker, 250)
-    (first, mistyped) = (clerk.get("/buildings/1"), practice.newest_report(1))
+    expect practice.measure(1, marker, 250).status() == 201
+    scene(practice)
+  })
+}
 
-    unmeasured = practice.correct_address(2, "14A Shore Road")
-    expect unmeasured.status() == 200 and redrafted(unmeasured) == [0, 0, 0]
-    expect unmeasured.json_at("building")
+test "correcting an unmeasured building's address changes that building, and makes no draft" {
+  with_shore_road(practice => {
+    reply = practice.correct_address(2, "14A Shore Road")
+    expect reply.status() == 200 and redrafted(reply) == [0, 0, 0]
+    expect reply.json_at("building")
       == `{"id":2,"address":"14A Shore Road","datum_id":1,"flood_mm":3200}`
     expect address_of(practice, 2) == "14A Shore Road"
-    expect clerk.get("/buildings").json_at("items.1") == unmeasured.json_at("building")
-    expect clerk.get("/reports?building_id=2").json_at("items") == "[]"
-    expect clerk.get("/buildings/1").body == first.body
-    expect practice.newest_report(1).body == mistyped.body
+    expect practice.clerk.get("/buildings").json_at("items.1") == reply.json_at("building")
+    expect practice.clerk.get("/reports?building_id=2").json_at("items") == "[]"
+  })
+}
 
-    measured = practice.surveyor.put("/buildings/1/address", `{"address":"12 Shore Road"}`)
-    expect measured.status() == 200 and redrafted(measured) == [0, 1, 0]
+test "correcting an address leaves another building and its draft alone" {
+  with_shore_road(practice => {
+    (building, draft) = (practice.clerk.get("/buildings/1"), practice.newest_report(1))
+    expect practice.correct_address(2, "14A Shore Road").status() == 200
+    expect practice.clerk.get("/buildings/1").body == building.body
+    expect practice.newest_report(1).body == draft.body
+  })
+}
+
+test "a draft takes a corrected address and a new revision, and no height changes" {
+  with_shore_road(practice => {
+    clerk = practice.clerk
+    (reading, mistyped) = (clerk.get("/readings/1"), practice.newest_report(1))
+    reply = practice.surveyor.put("/buildings/1/address", `{"address":"12 Shore Road"}`)
+    expect reply.status() == 200 and redrafted(reply) == [0, 1, 0]
     expect clerk.get("/reports?building_id=1").int_at("items.size") == 1
     draft = practice.newest_report(1)
     expect draft.body
       == mistyped.body.replace("Raod", "Road").replace(`"revision":1`, `"revision":2`)
     expect (draft.int_at("floor_mm"), draft.text_at("side")) == (3250, "at_or_above")
     expect clerk.get("/readings/1").body == reading.body
-    for path in ["/crossings", "/markers/{marker}/history"] {
+    for path in ["/crossings", "/markers/1/history"] {
       expect clerk.get(path).json_at("items") == "[]"
     }
+  })
+}
 
+test "sending the same address again corrects nothing, but other capitals do" {
+  with_shore_road(practice => {
+    _ = practice.correct_address(1, "12 Shore Road")
+    draft = practice.newest_report(1)
     expect redrafted(practice.correct_address(1, "12 Shore Road")) == [0, 0, 0]
     expect practice.newest_report(1).body == draft.body
 
@@ -70,33 +93,56 @@ test "an address is corrected on its building and its draft, and nothing else ch
     expect redrafted(practice.correct_address(1, capitals)) == [0, 1, 0]
     expect address_of(practice, 1) == capitals
     expect practice.newest_report(1).text_at("address") == capitals
-    expect practice.correct_address(2, capitals).status() == 200
+  })
+}
 
+test "two buildings may have the same address" {
+  with_shore_road(practice => {
+    expect practice.correct_address(2, address_of(practice, 1)).status() == 200
+    expect address_of(practice, 2) == "12 Shore Raod"
+  })
+}
+
+test "a corrected address has 1 to 500 characters, isn't blank, and comes with no other field" {
+  with_shore_road(practice => {
     for address in ["", "   ", "a".repeat(501)] {
       expect practice.correct_address(2, address).status() == 400
     }
 
-    for body in [`{"address":null}`, `{}`, `{"address":"14 Shore Road","flood_mm":3300}`] {
-      expect clerk.put("/buildings/2/address", body).status() == 400
+    for body in [`{"address":null}`, `{}`, `{"address":"14A Shore Road","flood_mm":3300}`] {
+      expect practice.clerk.put("/buildings/2/address", body).status() == 400
     }
 
-    expect address_of(practice, 2) == capitals
+    expect address_of(practice, 2) == "14 Shore Road"
     expect practice.correct_address(2, "é".repeat(500)).status() == 200
     expect address_of(practice, 2) == "é".repeat(500)
+  })
+}
 
+test "a crew member and the admin can't correct an address" {
+  with_shore_road(practice => {
     for outsider in [practice.crew, admin()] {
       expect outsider.put("/buildings/1/address", `{"address":"x"}`).status() == 403
     }
 
-    expect address_of(practice, 1) == capitals
-    expect refusal(practice.correct_address(9, "x")) == "404 no_such_building"
+    expect address_of(practice, 1) == "12 Shore Raod"
+  })
+}
 
+test "an unknown building's address can't be corrected" {
+  with_shore_road(practice => {
+    expect refusal(practice.correct_address(9, "x")) == "404 no_such_building"
+  })
+}
+
+test "a later proposal and a later signature both have the corrected address" {
+  with_shore_road(practice => {
     _ = practice.correct_address(1, "12 Shore Road")
-    proposal = practice.propose([(marker, 2920)])
-    rows = practice.floors_of(proposal)
-    expect (rows.int_at("items.size"), rows.text_at("items.0.address")) == (1, "12 Shore Road")
-    expect (rows.int_at("items.0.old_floor_mm"), rows.int_at("items.0.floor_mm")) == (3250, 3170)
+    proposal = practice.propose([(1, 2920)])
+    expect fields(practice.floors_of(proposal), "address old_floor_mm floor_mm")
+      == ["12 Shore Road 3250 3170"]
     expect practice.discard(proposal).status() == 204
+
     signed = practice.sign(practice.newest_report(1))
     expect (signed.text_at("status"), signed.text_at("address"), signed.int_at("floor_mm"))
       == ("current", "12 Shore Road", 3250)

@@ -80,13 +80,14 @@ test "re-levelings are listed a page at a time, oldest first" {
 
 // ## The preview
 
-// The ticket's markers.
+// The town's markers. Nothing is measured from the last.
 const marker_a = 1
 const marker_b = 2
 const marker_c = 3
 const marker_d = 4
 
-// Sets up the ticket's five buildings, whose reports have the same ids, and makes its proposal.
+// Sets up a town of five buildings, whose reports have the same ids, and are signed but for the
+// fourth. It proposes to lower marker A, raise B and leave D as it is.
 fn propose_for_town(practice: Practice) -> Reply {
   for height in [3000, 2000, 3010, 500] { _ = practice.add_marker(height) }
   for (marker, rise) in [
@@ -210,23 +211,44 @@ test "a void proposal has no rows, even for the markers that are left" {
 
 // ## Applying
 
-// These are the ticket's cases 2 to 6.
-test "a re-leveling is applied as it was read, and goes on showing what it did" {
+test "a proposal that has changed since it was read isn't applied" {
   with_practice(practice => {
     first_read = propose_for_town(practice)
     expect (first_read.json_at("applied_by"), first_read.json_at("applied_at")) == ("null", "null")
     _ = practice.issue(4)
     expect refusal(practice.apply(first_read)) == "409 preview_changed"
     expect heights_of(practice) == ["3000", "2000", "3010", "500"]
+
     proposal = practice.reread(first_read)
     expect proposal.text_at("stamp") != first_read.text_at("stamp")
     expect counts(proposal) == [4, 0, 0, 3]
+    expect practice.apply(proposal).status() == 200
+  })
+}
 
-    _ = practice.measure(5, marker_c, 300)
-    applied = practice.apply(proposal)
+// Applies the town's proposal once all five reports are signed. Building 5, whose floor it doesn't
+// move, is measured again between the reading and the applying.
+fn apply_for_town(practice: Practice, first_read: Reply) -> Reply {
+  _ = practice.issue(4)
+  proposal = practice.reread(first_read)
+  _ = practice.measure(5, marker_c, 300)
+  practice.apply(proposal)
+}
+
+test "applying a re-leveling replies with what it did, who applied it and when" {
+  with_practice(practice => {
+    applied = apply_for_town(practice, propose_for_town(practice))
     expect (applied.status(), applied.text_at("status")) == (200, "applied")
     expect counts(applied) == [4, 0, 0, 3] and applied.int_at("applied_by") == 1
     expect applied.text_at("applied_at").starts_with("2027-03-01T")
+    expect applied.json_at("markers.1") == `{"marker_id":2,"from_mm":2000,"to_mm":2050}`
+    expect applied.json_at("markers.2") == `{"marker_id":4,"from_mm":500,"to_mm":500}`
+  })
+}
+
+test "applying gives each marker its height and a line of history, even if it doesn't move" {
+  with_practice(practice => {
+    _ = apply_for_town(practice, propose_for_town(practice))
     expect heights_of(practice) == ["2920", "2050", "3010", "500"]
     for (marker, shift) in [
       (marker_a, "3000 2920"),
@@ -236,27 +258,65 @@ test "a re-leveling is applied as it was read, and goes on showing what it did" 
       expect fields(practice.history(marker), "kind from_mm to_mm releveling_id made_by reason")
         == ["corrected {shift} 1 1 the town was leveled again"]
     }
+  })
+}
 
+test "the buildings that a re-leveling takes across the flood level are listed as crossings" {
+  with_practice(practice => {
+    _ = apply_for_town(practice, propose_for_town(practice))
     expect fields(practice.clerk.get("/crossings"), "building_id") == ["1", "3", "4"]
-    expect refusal(practice.apply(each(proposal, first_read))) == "409 already_applied"
-    expect refusal(practice.discard(proposal)) == "409 already_applied"
+  })
+}
 
-    replacement = practice.issue(1)
+test "an applied re-leveling isn't applied again, whatever the stamp, and isn't discarded" {
+  with_practice(practice => {
+    first_read = propose_for_town(practice)
+    applied = apply_for_town(practice, first_read)
+    for read in [applied, first_read] {
+      expect refusal(practice.apply(read)) == "409 already_applied"
+    }
+
+    expect refusal(practice.discard(applied)) == "409 already_applied"
+  })
+}
+
+test "an applied re-leveling lists what's left to reissue" {
+  with_practice(practice => {
+    applied = apply_for_town(practice, propose_for_town(practice))
+    _ = practice.issue(1)
     left = "?report_status=must_reissue"
     expect fields(practice.floors_of(applied, left), "building_id") == ["2", "3", "4"]
     expect fields(practice.floors_of(applied, "{left}&crosses=true"), "building_id") == ["3", "4"]
-    expect redrafted(practice.correct(marker_b, 2000)) == [0, 0, 2]
-    expect practice.surveyor.delete("/markers/{marker_d}").status() == 204
+  })
+}
+
+// After the town's re-leveling, this signs building 1's replacement, puts marker B back and deletes
+// marker D. Returns that replacement's id.
+fn work_on_after_applying(practice: Practice) -> Int {
+  replacement = practice.issue(1)
+  expect redrafted(practice.correct(marker_b, 2000)) == [0, 0, 2]
+  expect practice.surveyor.delete("/markers/{marker_d}").status() == 204
+  replacement
+}
+
+test "after later work, a record differs only in its reports' statuses" {
+  with_practice(practice => {
+    applied = apply_for_town(practice, propose_for_town(practice))
+    _ = work_on_after_applying(practice)
     expect practice.reread(applied).body == applied.body
-    expect applied.json_at("markers.1") == `{"marker_id":2,"from_mm":2000,"to_mm":2050}`
-    expect applied.json_at("markers.2") == `{"marker_id":4,"from_mm":500,"to_mm":500}`
     expect fields(practice.floors_of(applied), figures) == [
       "1 1 3250 3170 below prepared 1 superseded true",
       "2 1 3500 3420 at_or_above prepared 2 must_reissue false",
       "3 2 3150 3200 at_or_above prepared 3 current true",
       "4 2 3180 3230 at_or_above prepared 4 current true",
     ]
+  })
+}
 
+test "a proposal foretells each kind of step for a draft, and takes in a merged entry's buildings" {
+  with_practice(practice => {
+    _ = apply_for_town(practice, propose_for_town(practice))
+    replacement = work_on_after_applying(practice)
     undoing = practice.propose([(marker_a, 3000)])
     rows: List<Text> = [
       "1 1 3170 3250 at_or_above prepared {replacement} current true",
@@ -264,15 +324,24 @@ test "a re-leveling is applied as it was read, and goes on showing what it did" 
       "5 1 3220 3300 at_or_above recomputed 5 must_reissue false",
     ]
     expect fields(practice.floors_of(undoing), figures) == rows[..2]
+
     _ = practice.merge(marker_c, into: marker_a)
     expect fields(practice.floors_of(undoing), figures) == rows
-    last_read = practice.reread(undoing)
-    expect counts(last_read) == [1, 1, 1, 1]
+    expect counts(practice.reread(undoing)) == [1, 1, 1, 1]
+  })
+}
+
+test "merging a marker into another voids its proposal, and leaves its record alone" {
+  with_practice(practice => {
+    applied = apply_for_town(practice, propose_for_town(practice))
+    _ = work_on_after_applying(practice)
+    _ = practice.merge(marker_c, into: marker_a)
+    undoing = practice.propose([(marker_a, 3000)])
 
     _ = practice.merge(marker_a, into: practice.add_marker(2920))
     expect fields(practice.clerk.get("/relevelings"), "status") == ["applied", "void"]
     expect practice.floors_of(undoing).json_at("items") == "[]"
-    expect refusal(practice.apply(last_read)) == "409 releveling_void"
+    expect refusal(practice.apply(undoing)) == "409 releveling_void"
     expect practice.discard(undoing).status() == 204
     expect practice.reread(undoing).status() == 404
     expect fields(practice.floors_of(applied), "building_id marker_id")[..2] == ["1 1", "2 1"]
