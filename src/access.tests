@@ -5,50 +5,11 @@ import server/request_search
 import server/scenarios { Reply, TestClient, anonymous }
 import server/test_db
 import server/two_worlds
+import ./routes { everyone, register_rows, routes }
 import ./scenes { Practice, admin, hire, open_practice, test_keys, with_practice, with_server }
 
 with scenarios
 with Keys, keys.KeyChecks = test_keys()
-
-const everyone: Str = "admin surveyor crew clerk"
-
-// Each route, and who may call it.
-const routes: List<(Text, Text)> = [
-  ("GET /accounts", "admin"),
-  ("POST /accounts", "admin"),
-  ("POST /accounts/9/token", "admin"),
-  ("DELETE /accounts/9/token", "admin"),
-  ("GET /datums", everyone),
-  ("POST /datums", "surveyor"),
-  ("GET /markers", everyone),
-  ("GET /markers/9", everyone),
-  ("GET /markers/9/history", everyone),
-  ("POST /markers", "surveyor"),
-  ("POST /markers/9/correct", "surveyor"),
-  ("POST /markers/9/merge", "surveyor"),
-  ("POST /markers/9/retire", "surveyor"),
-  ("DELETE /markers/9", "surveyor"),
-  ("GET /buildings", everyone),
-  ("GET /buildings/9", everyone),
-  ("POST /buildings", "surveyor clerk"),
-  ("PUT /buildings/9/address", "surveyor clerk"),
-  ("PUT /buildings/9/flood-level", "surveyor clerk"),
-  ("DELETE /buildings/9", "surveyor clerk"),
-  ("GET /readings", everyone),
-  ("GET /readings/9", everyone),
-  ("POST /readings", "surveyor crew"),
-  ("DELETE /readings/9", "surveyor"),
-  ("GET /reports", "surveyor clerk"),
-  ("GET /reports/9", "surveyor clerk"),
-  ("POST /reports/9/sign", "surveyor"),
-  ("GET /crossings", "surveyor clerk"),
-  ("GET /relevelings", "surveyor clerk"),
-  ("GET /relevelings/9", "surveyor clerk"),
-  ("GET /relevelings/9/buildings", "surveyor clerk"),
-  ("POST /relevelings", "surveyor"),
-  ("POST /relevelings/9/apply", "surveyor"),
-  ("DELETE /relevelings/9", "surveyor"),
-]
 
 test "each route admits just its roles" {
   with_practice(practice => {
@@ -82,6 +43,10 @@ fn set_up(name: Str) -> Customer {
   _ = practice.apply(practice.propose([(markers[1], 2750)]))
   _ = practice.set_flood_level(building, 3100)
   _ = practice.retire(markers[2])
+
+  // The search picks its requests at random, and only a draft's own id and revision sign it.
+  // Without these spare drafts to hit, it got no signature saved. Three is just a number that has
+  // worked.
   for _ in 0..3 { _ = practice.newest_report(practice.survey(markers[4], 0)) }
   _ = practice.survey(markers[1], 0)
   _ = practice.add_building(0)
@@ -149,81 +114,6 @@ test "a request that can't be repeated changes nothing when the wrong role sends
       expect register_rows() != before
     }
   })
-}
-
-test "a request that's too large is told so, and changes nothing" {
-  with_practice(practice => {
-    building = practice.survey(practice.add_marker(3000), 250)
-    before = register_rows()
-    expect practice.correct_address(building, "x".repeat(66_000)).status() == 413
-    expect practice.correct_address(building, "x".repeat(65_000)).status() == 400
-
-    heights = List.filled_by(2000, i => (i + 1, 2900))
-    for (surveyor, status) in [
-      (practice.surveyor, 413),
-      (practice.surveyor.with_header("idempotency-key", "k"), 413),
-      (practice.crew, 403),
-      (scenes.with_token("eve", "a token that nobody was given"), 401),
-    ] {
-      expect Practice { ..copy practice, surveyor }.propose(heights).status() == status
-    }
-
-    proposal = `{"reason":"x","markers":[{"marker_id":1,"height_mm":2900}]}`
-    expect practice.surveyor.post("/relevelings", proposal.pad_end(65_537)).status() == 413
-    expect register_rows() == before
-    expect practice.surveyor.post("/relevelings", proposal.pad_end(65_536)).status() == 201
-  })
-}
-
-// Each path names a row that's there, and a DELETE would otherwise work whatever its body.
-test "on every route, a body that's too large is refused once the caller is known and allowed" {
-  (size, has_key) = (each(65_537, 300_000), each(false, true))
-  with_practice(practice => {
-    _ = practice.survey(practice.add_marker(3000), 250)
-    _ = practice.propose([(1, 2900)])
-    clients = [admin(), practice.surveyor, practice.crew, practice.clerk]
-    (body, before) = ("\{}".pad_end(size), register_rows())
-    for (route, allowed) in routes {
-      [method, path] = route.replace("9", "1").words().list() else panic("a method and a path")
-      expect anonymous().call(method, path, body).status() == 401
-      for i, role in everyone.words().list() {
-        client = if has_key { clients[i].with_header("idempotency-key", "k") } else { clients[i] }
-        status = client.call(method, path, body).status()
-        expect status == if allowed.contains(role) { 413 } else { 403 }
-      }
-    }
-
-    expect register_rows() == before
-  })
-}
-
-test "a request that's too large doesn't wait for a turn" {
-  with_practice(practice => {
-    marker = practice.add_marker(3000)
-    building = practice.survey(marker, 250)
-    scenarios.set_peer("sql", :slow(100ms))
-    ends = tasks.map_index(2, i => {
-      if i == 0 {
-        expect practice.correct(marker, 2900).status() == 200
-      } else {
-        scenarios.wait(800ms)
-        expect practice.correct_address(building, "x".repeat(66_000)).status() == 413
-      }
-
-      Clock.now()
-    })
-
-    expect ends[1] < ends[0]
-  })
-}
-
-fn register_rows() -> List<List<Text?>> {
-  test_db.rows("""
-    select report::text from report union all select marker::text from marker
-    union all select marker_change::text from marker_change
-    union all select releveling::text from releveling
-    union all select building::text from building order by 1
-    """)
 }
 
 test "a crew member and the admin can't tell whether a report has been signed" {

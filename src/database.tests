@@ -1,28 +1,19 @@
 // These go behind the server's back, to show that the database keeps the rules by itself.
 import keys
 import sql
-import server/db
 import server/scenarios
 import server/test_db
-import ./main
-import ./scenes { open_practice, redrafted, test_keys, with_practice }
+import ./scenes { attempt, test_keys, with_practice }
 
 with scenarios
 with Keys, keys.KeyChecks = test_keys()
-
-// Returns what the database says against the statement, or "saved".
-fn attempt(statement: sql.Statement) -> Text {
-  with db.Pool = db.new_pool(), db.Db = test_db.of_scene() {
-    _ = db.execute(statement) catch e { return "{e.detail()}" }
-  }
-
-  "saved"
-}
 
 // The accounts that a practice opens with.
 const surveyor_id = 1
 const crew_id = 2
 const clerk_id = 3
+
+// ## Reports, and what they rest on
 
 fn copy_first_report(replaces: Int?, is_signed: Bool = true) -> Text {
   attempt("""
@@ -377,6 +368,8 @@ test "the database won't swap the reading under a superseded report" {
   })
 }
 
+// ## Markers' histories, merges and retirements
+
 test "the database won't rewrite a marker's history, or delete it before the marker" {
   with_practice(practice => {
     (duplicate, survivor) = (practice.add_marker(3000), practice.add_marker(3000))
@@ -445,6 +438,70 @@ test "the database won't undo a merge, or move the entry to another marker" {
     }
   })
 }
+
+// Returns the merged entries that are retired when their survivor isn't, or the other way round.
+fn strays() -> List<List<Text?>> {
+  test_db.rows("""
+    select entry.id from marker entry join marker survivor on survivor.id = entry.merged_into
+    where entry.is_retired <> survivor.is_retired
+    """)
+}
+
+test "the database retires all of a marker's entries, or none" {
+  retired = [1, 2, 3].filter(_ => each(false, true))
+  with_practice(practice => {
+    survivor = practice.add_marker(3000)
+    for _ in 0..2 {
+      _ = practice.merge(practice.add_marker(3000), into: survivor)
+    }
+
+    outcome = attempt("""
+      with changed as (update marker set is_retired = true where id = any({retired}) returning id)
+      insert into marker_change (marker_id, kind, from_mm, to_mm, reason, made_by)
+      select id, 'retired', 3000, 3000, 'x', {surveyor_id} from changed where id = {survivor}
+      """)
+    expect strays().is_empty()
+    expect (outcome == "saved") == (retired.size is 0 | 3)
+  })
+}
+
+test "the database takes a new or a merging entry just when it's as retired as its survivor" {
+  (is_new, is_retired, is_survivor_retired) =
+    (each(false, true), each(false, true), each(false, true))
+  with_practice(practice => {
+    (survivor, other) = (practice.add_marker(3000), practice.add_marker(3000))
+    if is_survivor_retired { _ = practice.retire(survivor) }
+    outcome = attempt("""
+      with merged as (
+        insert into marker (id, name, datum_id, height_mm, merged_into, is_retired)
+        values ({if is_new { 3 } else { other }}, 'x', 1, 3000, {survivor}, {is_retired})
+        on conflict (id) do update set merged_into = excluded.merged_into, is_retired = excluded.is_retired
+        returning id)
+      insert into marker_change (marker_id, kind, from_mm, to_mm, merged_into, reason, made_by)
+      select id, 'merged', 3000, 3000, {survivor}, 'x', {surveyor_id} from merged
+      """)
+    expect strays().is_empty()
+    expect (outcome == "saved") == (is_retired == is_survivor_retired)
+  })
+}
+
+test "the database won't retire or reinstate a merged entry by itself" {
+  with_practice(practice => {
+    (survivor, entry) = (practice.add_marker(3000), practice.add_marker(3000))
+    _ = practice.merge(entry, into: survivor)
+    rule = "merged_entry_retires_with_survivor"
+    expect attempt("update marker set is_retired = true where id = {entry}").contains(rule)
+
+    expect practice.retire(survivor).status() == 200
+    for id in [survivor, entry] {
+      expect practice.crew.get("/markers/{id}").json_at("is_retired") == "true"
+    }
+
+    expect attempt("update marker set is_retired = false where id = {entry}").contains(rule)
+  })
+}
+
+// ## Re-levelings
 
 fn add_moved_floor(releveling: Int) -> Text {
   attempt("""
@@ -539,179 +596,5 @@ test "however it's written, a re-leveling becomes applied just when each marker 
     }
 
     expect practice.clerk.get("/relevelings").contains("applied") == (lined == [1, 2])
-  })
-}
-
-// Returns the merged entries that are retired when their survivor isn't, or the other way round.
-fn strays() -> List<List<Text?>> {
-  test_db.rows("""
-    select entry.id from marker entry join marker survivor on survivor.id = entry.merged_into
-    where entry.is_retired <> survivor.is_retired
-    """)
-}
-
-test "the database retires all of a marker's entries, or none" {
-  retired = [1, 2, 3].filter(_ => each(false, true))
-  with_practice(practice => {
-    survivor = practice.add_marker(3000)
-    for _ in 0..2 {
-      _ = practice.merge(practice.add_marker(3000), into: survivor)
-    }
-
-    outcome = attempt("""
-      with changed as (update marker set is_retired = true where id = any({retired}) returning id)
-      insert into marker_change (marker_id, kind, from_mm, to_mm, reason, made_by)
-      select id, 'retired', 3000, 3000, 'x', {surveyor_id} from changed where id = {survivor}
-      """)
-    expect strays().is_empty()
-    expect (outcome == "saved") == (retired.size is 0 | 3)
-  })
-}
-
-test "the database takes a new or a merging entry just when it's as retired as its survivor" {
-  (is_new, is_retired, is_survivor_retired) =
-    (each(false, true), each(false, true), each(false, true))
-  with_practice(practice => {
-    (survivor, other) = (practice.add_marker(3000), practice.add_marker(3000))
-    if is_survivor_retired { _ = practice.retire(survivor) }
-    outcome = attempt("""
-      with merged as (
-        insert into marker (id, name, datum_id, height_mm, merged_into, is_retired)
-        values ({if is_new { 3 } else { other }}, 'x', 1, 3000, {survivor}, {is_retired})
-        on conflict (id) do update set merged_into = excluded.merged_into, is_retired = excluded.is_retired
-        returning id)
-      insert into marker_change (marker_id, kind, from_mm, to_mm, merged_into, reason, made_by)
-      select id, 'merged', 3000, 3000, {survivor}, 'x', {surveyor_id} from merged
-      """)
-    expect strays().is_empty()
-    expect (outcome == "saved") == (is_retired == is_survivor_retired)
-  })
-}
-
-test "the database won't retire or reinstate a merged entry by itself" {
-  with_practice(practice => {
-    (survivor, entry) = (practice.add_marker(3000), practice.add_marker(3000))
-    _ = practice.merge(entry, into: survivor)
-    rule = "merged_entry_retires_with_survivor"
-    expect attempt("update marker set is_retired = true where id = {entry}").contains(rule)
-
-    expect practice.retire(survivor).status() == 200
-    for id in [survivor, entry] {
-      expect practice.crew.get("/markers/{id}").json_at("is_retired") == "true"
-    }
-
-    expect attempt("update marker set is_retired = false where id = {entry}").contains(rule)
-  })
-}
-
-// Building 1 has a signed report that names a merged entry, and a draft that names its survivor.
-const rows_of_first_release: Sql = """
-  insert into account (name, role) values ('ann', 'surveyor');
-  insert into datum (name, name_key) values ('NGVD29', 'ngvd29');
-  insert into marker (name, datum_id, height_mm, merged_into)
-    values ('a', 1, 3010, null), ('b', 1, 3010, 1);
-  insert into marker_change (marker_id, kind, from_mm, to_mm, merged_into, reason, made_by)
-    values (1, 'corrected', 3020, 3010, null, 'x', 1), (2, 'merged', 3000, 3010, 1, 'x', 1);
-  insert into building (address, datum_id, flood_mm) values ('x', 1, 3200);
-  with measured as (
-    insert into reading (building_id, marker_id, datum_id, rise_mm, entered_by) values (1, 2, 1, 250, 1))
-  insert into report (building_id, reading_id, marker_id, marker_mm, rise_mm, floor_mm, flood_mm,
-      side, replaces, signed_by, signed_at)
-    values (1, 1, 2, 3000, 250, 3250, 3200, 'at_or_above', null, 1, now()),
-      (1, 1, 1, 3010, 250, 3260, 3200, 'at_or_above', 1, null, null)
-  """
-
-test "a register from before the rules on signatures and history goes on working" {
-  test_db.run(main.main, first_release, inserts: [rows_of_first_release], () => {
-    practice = open_practice()
-    expect attempt("delete from marker_change").contains("history_is_kept")
-    expect [1, 2].map(id => practice.clerk.get("/reports/{id}").text_at("address")) == ["x", "x"]
-    expect redrafted(practice.correct(1, 2900)) == [0, 1, 0]
-    expect practice.sign(practice.newest_report(1)).int_at("floor_mm") == 3150
-    expect practice.status_of(1) == "superseded"
-
-    // Either entry of its merge finds what belongs to both.
-    for entry in [1, 2] {
-      paths = [
-        "/reports?marker_id={entry}",
-        "/readings?marker_id={entry}",
-        "/markers/{entry}/history",
-      ]
-      expect paths.map(path => practice.clerk.get(path).int_at("items.size")) == [2, 1, 3]
-    }
-
-    applied = practice.apply(practice.propose([(1, 3010)]))
-    expect redrafted(applied) == [1, 0, 0] and applied.int_at("crossed") == 1
-    expect practice.newest_report(1).int_at("floor_mm") == 3260
-  })
-}
-
-// Building 1 has a signed report, and the replacement that re-leveling 1 prepared. Re-leveling 2 is
-// a proposal to undo that.
-const rows_before_addresses: Sql = """
-  do $$ begin
-    insert into account (name, role) values ('ann', 'surveyor');
-    insert into datum (name, name_key) values ('NGVD29', 'ngvd29');
-    insert into marker (name, datum_id, height_mm) values ('a', 1, 2900);
-    insert into building (address, datum_id, flood_mm) values ('12 Shore Raod', 1, 3200), ('x', 1, 0);
-    insert into reading (building_id, marker_id, datum_id, rise_mm, entered_by) values (1, 1, 1, 250, 1);
-    insert into report (building_id, reading_id, marker_id, marker_mm, rise_mm, floor_mm, flood_mm,
-        side, replaces)
-      values (1, 1, 1, 3000, 250, 3250, 3200, 'at_or_above', null);
-    update report set signed_by = 1, signed_at = now();
-    insert into report (building_id, reading_id, marker_id, marker_mm, rise_mm, floor_mm, flood_mm,
-        side, replaces)
-      values (1, 1, 1, 2900, 250, 3150, 3200, 'below', 1);
-    insert into releveling (reason, marker_ids, from_mm, to_mm, building_count, applied_by, applied_at)
-      values ('x', array[1], array[3000], array[2900], 1, 1, now());
-    insert into moved_floor
-      values (1, 1, '12 Shore Raod', 1, 3250, 3150, 3200, 'below', 'prepared', 1, true);
-    insert into marker_change (marker_id, kind, from_mm, to_mm, reason, made_by, releveling_id)
-      values (1, 'corrected', 3000, 2900, 'x', 1, 1);
-    insert into releveling (reason, marker_ids, to_mm) values ('x', array[1], array[3000]);
-  end $$
-  """
-
-test "a register from before addresses could be corrected keeps its reports and its stamps" {
-  test_db.run(main.main, up_to_relevelings, inserts: [rows_before_addresses], () => {
-    practice = open_practice()
-    expect attempt("update report set address = 'x' where id = 1")
-      .contains("signed_report_is_final")
-
-    // That release gave these stamps for those rows.
-    record = practice.clerk.get("/relevelings/1")
-    proposal = practice.clerk.get("/relevelings/2")
-    expect record.text_at("stamp")
-      == "743cd8af87d91f413753fb5a2076a31e81a1a5c7581c067c971c473a77b30297"
-    expect proposal.text_at("stamp")
-      == "0e3ca1035acce6e87d72448a678f548dd7d30147620d35de2eb325d336fa4bc1"
-
-    expect redrafted(practice.correct_address(1, "12 Shore Road")) == [0, 1, 0]
-    expect [1, 2].map(id => practice.clerk.get("/reports/{id}").text_at("address"))
-      == ["12 Shore Raod", "12 Shore Road"]
-    expect practice.reread(record).body == record.body
-    expect practice.apply(proposal).text_at("code") == "preview_changed"
-    expect redrafted(practice.apply(practice.reread(proposal))) == [0, 1, 0]
-  })
-}
-
-// Entries 2 and 4 differ from their survivors, and the re-leveling has no line of history.
-const rows_that_were_let_in: Sql = """
-  insert into account (name, role) values ('ann', 'surveyor');
-  insert into datum (name, name_key) values ('NGVD29', 'ngvd29');
-  insert into marker (name, datum_id, height_mm, merged_into, is_retired)
-    values ('a', 1, 3000, null, false), ('b', 1, 3000, 1, true),
-      ('c', 1, 3000, null, true), ('d', 1, 3000, 3, false);
-  insert into releveling (reason, marker_ids, to_mm, from_mm, building_count, applied_by, applied_at)
-    values ('x', array[1], array[2900], array[3000], 0, 1, now())
-  """
-
-test "a register with rows that are now refused still opens, and its entries follow their survivors" {
-  test_db.run(main.main, up_to_corrected_addresses, inserts: [rows_that_were_let_in], () => {
-    practice = open_practice()
-    expect [1, 2, 3, 4].map(id => practice.clerk.get("/markers/{id}").json_at("is_retired"))
-      == ["false", "false", "true", "true"]
-    expect practice.clerk.get("/relevelings/1").text_at("status") == "applied"
-    expect practice.retire(1).status() == 200
   })
 }
