@@ -52,19 +52,17 @@ fn list_history(
 }
 
 // Sets these columns on all of a marker's entries, and adds the line of history that says so.
-// `change` has to name an entry that isn't merged yet. Returns the entries' ids.
+// `change` has to name an entry that isn't merged yet.
 fn change_marker(
   surveyor: Surveyor,
   edit tx: Tx,
   columns: sql.Assign<Markers, sql.Everyone>,
   change: Change,
-) -> List<Int> {
-  entries = tx.execute_all<Int>("""
+) {
+  tx.execute("""
     update {access.edit_markers(surveyor)} set {columns} where survivor_id = {change.marker_id}
-    returning id
     """)
   tx.insert(access.edit_history(surveyor), change)
-  entries
 }
 
 // The marker as it now is, and what that did to the drafts.
@@ -73,12 +71,12 @@ data Outcome is Json { marker: Marker, drafts: Redrafted }
 data Correction is Json { height_mm: Millimeters, reason: Line }
 
 fn correct(surveyor: Surveyor, edit tx: Tx, id: Id<Markers>, correction: Correction) -> Outcome {
-  entries = set_height(surveyor, edit tx, id, correction.height_mm, correction.reason)
+  set_height(surveyor, edit tx, id, correction.height_mm, correction.reason)
+  entries = markers.entries_of(edit tx, id.value)
   Outcome { marker: markers.find(edit tx, id), drafts: redraft(edit tx, entries) }
 }
 
-// Corrects a marker and adds its line of history. Returns its entries, whose buildings' drafts the
-// caller has to refresh.
+// Corrects a marker and adds its line of history. The caller has to refresh its buildings' drafts.
 pub fn set_height(
   surveyor: Surveyor,
   edit tx: Tx,
@@ -86,7 +84,7 @@ pub fn set_height(
   height_mm: Millimeters,
   reason: Str,
   releveling_id: Int? = none,
-) -> List<Int> {
+) {
   marker = markers.find_unmerged(edit tx, id)
   change_marker(surveyor, edit tx, "height_mm = {height_mm}", Change {
     marker_id: id,
@@ -119,8 +117,12 @@ fn merge(surveyor: Surveyor, edit tx: Tx, id: Id<Markers>, request: Merge) -> Ou
   survivor = markers.find_unmerged(edit tx, request.into)
   require_mergeable(duplicate, survivor, request.reinstate)
 
-  columns: sql.Assign<Markers, sql.Everyone> = "merged_into = {survivor.id}, height_mm = {survivor.height_mm}, is_retired = {survivor.is_retired}"
-  entries = change_marker(surveyor, edit tx, columns, Change {
+  // Only the duplicate's buildings need refreshing, so its entries are listed while they're apart.
+  entries = markers.entries_of(edit tx, id.value)
+  columns: sql.Assign<Markers, sql.Everyone> = """
+    merged_into = {survivor.id}, height_mm = {survivor.height_mm}, is_retired = {survivor.is_retired}
+    """
+  change_marker(surveyor, edit tx, columns, Change {
     marker_id: id,
     kind: :merged,
     from_mm: duplicate.height_mm,
@@ -157,7 +159,7 @@ fn retire(surveyor: Surveyor, edit tx: Tx, id: Id<Markers>, retirement: Retireme
   marker = markers.find_unmerged(edit tx, id)
   if marker.is_retired { fail error.conflict(code: "marker_retired") }
 
-  _ = change_marker(surveyor, edit tx, "is_retired = true", Change {
+  change_marker(surveyor, edit tx, "is_retired = true", Change {
     marker_id: id,
     kind: :retired,
     from_mm: marker.height_mm,

@@ -246,7 +246,7 @@ fn carry_out(surveyor: Surveyor, edit tx: Tx, proposal: Stored, shown: Relevelin
 
   for shift in shown.markers {
     marker = Id<Markers>(shift.marker_id)
-    _ = corrections.set_height(surveyor, edit tx, marker, shift.to_mm, shown.reason, shown.id.value)
+    corrections.set_height(surveyor, edit tx, marker, shift.to_mm, shown.reason, shown.id.value)
   }
 
   // The preview foretells in SQL what reissue.stet decides. If they differ, nothing is saved.
