@@ -28,8 +28,6 @@
 16. A list never silently drops a filter that was sent.
 
 ## Other rules
-- A height or a reading is within 10 km of zero, and one with a fraction of a millimeter is refused.
-- Names have up to 200 characters, and addresses and reasons 500.
 - An address is kept exactly as sent, so a difference of capitals or spaces alone is a correction.
 - Datums' names are unique, ignoring case and the spaces around them, so "NAVD 88" and "NAVD88" are
   two datums. Markers' names and buildings' addresses needn't be unique.
